@@ -1,0 +1,60 @@
+// Exact fractions of any size. Averages stay in this form until they're written or drawn.
+import big { Integer }
+
+pub data Fraction { top: Integer, bottom: Integer } where bottom.sign() > 0
+
+pub fn Fraction.of(top: Int, bottom: Int = 1) -> Fraction {
+  Fraction { top: Integer.from_int(top), bottom: Integer.from_int(bottom) }
+}
+
+pub fn power_of_ten(exponent: Size) -> Integer { Integer.from_int(10).pow(exponent) }
+
+// Returns the number that has these digits, with `places` of them after the point.
+pub fn Fraction.decimal(digits: Integer, places: Size) -> Fraction {
+  Fraction { top: digits, bottom: power_of_ten(places) }
+}
+
+pub fn Fraction.plus(self, other: Fraction) -> Fraction {
+  Fraction {
+    top: @top.mul(other.bottom).add(other.top.mul(@bottom)),
+    bottom: @bottom.mul(other.bottom),
+  }
+}
+
+pub fn Fraction.minus(self, other: Fraction) -> Fraction { @plus(other.negated()) }
+
+pub fn Fraction.times(self, other: Fraction) -> Fraction {
+  Fraction { top: @top.mul(other.top), bottom: @bottom.mul(other.bottom) }
+}
+
+pub fn Fraction.over(self, divisor: Fraction) -> Fraction {
+  require divisor.sign() > 0
+
+  Fraction { top: @top.mul(divisor.bottom), bottom: @bottom.mul(divisor.top) }
+}
+
+pub fn Fraction.negated(self) -> Fraction { Fraction { top: @top.neg(), bottom: @bottom } }
+
+pub fn Fraction.abs(self) -> Fraction { Fraction { top: @top.abs(), bottom: @bottom } }
+
+pub fn Fraction.sign(self) -> Int { @top.sign() }
+
+pub fn Fraction.is_below(self, other: Fraction) -> Bool { @minus(other).sign() < 0 }
+
+pub fn Fraction.rounded(self, rounding: Round) -> Integer {
+  @top.div_rounded(@bottom, rounding) else panic("the bottom of a fraction isn't 0")
+}
+
+// Returns the digits that `to_fixed` writes, as a whole number.
+pub fn Fraction.digits(self, places: Size) -> Integer {
+  Fraction { top: @top.mul(power_of_ten(places)), bottom: @bottom }.rounded(:half_up)
+}
+
+// Rounds halves away from zero, as a class would, and never writes a negative zero.
+pub fn Fraction.to_fixed(self, places: Size) -> Text {
+  rounded = @digits(places)
+  sign = if rounded.negative { "-" } else { "" }
+  padded = rounded.abs().decimal().pad_start(places + 1, '0')
+  point = padded.size - places
+  if places == 0 { "{sign}{padded}" } else { "{sign}{padded[..point]}.{padded[point..]}" }
+}
