@@ -1,0 +1,94 @@
+// Reads a study from a spreadsheet's export: two columns, with a group's name at the top of each.
+import big { Integer }
+import csv
+import unicode
+import ./fraction { power_of_ten }
+import ./study { Design, GroupSize, Study }
+
+pub type Problem =
+  | not_text
+  | empty
+  | bad_csv(csv.ParseError)
+  | no_names(line: Size)
+  | extra_column(line: Size)
+  | not_a_number(line: Size, cell: Text)
+  | no_partner(line: Size)
+  | empty_group(name: Text)
+
+pub fn Problem.message(self) -> Text {
+  match self {
+    :not_text => "the file isn't UTF-8 text, so save it as \"CSV UTF-8\""
+    :empty => "the file is empty"
+    :bad_csv(error) => "{error}"
+    :no_names(line) => "line {line}: the first row has to name both groups in words, as in \"Long wings,Short wings\""
+    :extra_column(line) => "line {line}: there are more than two columns"
+    :not_a_number(line, cell) => "line {line}: \"{cell}\" isn't a plain number, such as 2.35"
+    :no_partner(line) => "line {line}: a pair needs a measurement in both columns"
+    :empty_group(name) => "\"{name}\" has no measurements"
+  }
+}
+
+// A number as it was written. 2.50 has the digits 250 and two places.
+type Numeral { digits: Integer, places: Size }
+
+// A row that isn't blank. Either of its cells may be empty.
+type Row { line: Size, first: Text, second: Text }
+
+fn read_numeral(cell: Str, allows_comma: Bool) -> Numeral? {
+  (whole, after_mark) = cell.cut(if allows_comma and cell.has(',') { ',' } else { '.' })
+  decimals = after_mark else ""
+  if not decimals.bytes.all(byte => byte.is_digit()) { return none }
+  digits = try Integer.parse_decimal("{whole}{decimals}", max_digits: cell.size)
+  Numeral { digits, places: decimals.size }
+}
+
+fn Numeral.scaled_to(self, places: Size) -> Integer { @digits.mul(power_of_ten(places - @places)) }
+
+fn read_rows(text: Str, separator: csv.Separator) -> List<Row> {
+  var reader = csv.reader(text, separator), rows = List<Row>()
+  while reader.next() catch error { fail Problem.bad_csv(error) } {
+    cells = reader.row.map(cell => unicode.trim(cell).words().list().join(" "))
+    last_filled = cells.find_last_where(cell => not cell.is_empty()) else continue
+    if last_filled > 1 { fail Problem.extra_column(reader.line) }
+    rows.push(Row { line: reader.line, first: cells[0], second: cells.get(1) else "" })
+  }
+
+  rows
+}
+
+// Returns none for an empty cell.
+fn read_cell(cell: Str, line: Size, allows_comma: Bool) -> Numeral? {
+  if cell.is_empty() { return none }
+  some(read_numeral(cell, allows_comma) else fail Problem.not_a_number(line, cell))
+}
+
+// A number isn't a name, or a file with no names would quietly lose its first measurements.
+fn is_name(cell: Str) -> Bool { not cell.is_empty() and read_numeral(cell, true) is none }
+
+pub fn read(file: [u8], is_paired: Bool) -> Study {
+  text = file.utf8() else fail Problem.not_text
+  separator = csv.guess_separator(text)
+  allows_comma = separator == ';'  // Elsewhere, 1,500 could be fifteen hundred.
+  rows = read_rows(text, separator)
+  names = rows.first() else fail Problem.empty
+  if not is_name(names.first) or not is_name(names.second) { fail Problem.no_names(names.line) }
+
+  var firsts = List<Numeral>(), seconds = List<Numeral>()
+  for row in rows[1..] {
+    if read_cell(row.first, row.line, allows_comma) is some(numeral) { firsts.push(numeral) }
+    if read_cell(row.second, row.line, allows_comma) is some(numeral) { seconds.push(numeral) }
+    if is_paired and firsts.size != seconds.size { fail Problem.no_partner(row.line) }
+  }
+
+  first_size = GroupSize.of(firsts.size) else fail Problem.empty_group(names.first)
+  second_size = GroupSize.of(seconds.size) else fail Problem.empty_group(names.second)
+  numerals = firsts + seconds
+  places = numerals.map(numeral => numeral.places).max() else panic("neither group is empty")
+  Study {
+    first_name: names.first,
+    second_name: names.second,
+    design: Design { first_size, second_size, is_paired },
+    values: numerals.map(numeral => numeral.scaled_to(places)),
+    places,
+  }
+}
