@@ -4,6 +4,10 @@ import ./fraction { Fraction }
 
 pub type Group = first | second
 
+pub fn Group.other(self) -> Group {
+  if self == :first { :second } else { :first }
+}
+
 pub type GroupSize = Size where it >= 1
 
 // The shape of a study, which is all that shuffling needs to know.

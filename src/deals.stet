@@ -1,0 +1,117 @@
+// The ways to deal a study's measurements into groups. Nothing here can see their values.
+import big { Integer }
+import random
+import ./study { Design, Group }
+
+// The group that each measurement goes to, in the order of the study's values. So a deal has no way
+// to lose, repeat or change one.
+pub type Deal = List<Group>
+
+spec fn has_sizes(deal: [Group], firsts: Int, seconds: Int) -> Bool {
+  deal.size == firsts + seconds
+    and deal.count_of(:first) == firsts
+    and deal.count_of(:second) == seconds
+}
+
+spec fn keeps_partners_apart(deal: [Group], pairs: Int) -> Bool {
+  deal.size == 2 * pairs and every pair in 0..pairs { deal[pair] != deal[pairs + pair] }
+}
+
+pub spec fn is_fair(deal: [Group], design: Design) -> Bool {
+  has_sizes(deal, design.first_size, design.second_size)
+    and (not design.is_paired or keeps_partners_apart(deal, design.first_size))
+}
+
+// The groups as they really were.
+pub fn real_deal(design: Design) -> Deal {
+  claim is_fair(result, design)
+  claim every at, group in result { (group == :first) == (at < design.first_size) }
+
+  List.filled(design.first_size, Group.first) + List.filled(design.second_size, Group.second)
+}
+
+// Completes a paired deal, given where each pair's first measurement goes.
+fn with_partners(groups: [Group]) -> Deal {
+  claim has_sizes(result, groups.size, groups.size) and keeps_partners_apart(result, groups.size)
+  claim result[..groups.size] == groups
+
+  var deal = copy groups
+  for group in groups { deal.push(group.other()) }
+  deal
+}
+
+// Every fair deal is as likely as any other.
+fn random_deal(design: Design, edit rng: random.Rng) -> Deal {
+  claim is_fair(result, design)
+
+  if design.is_paired {
+    var tosses = List<Group>()
+    for _ in 0..design.first_size {
+      tosses.push(if rng.below(2) == 0 { :first } else { :second })
+    }
+
+    return with_partners(tosses)
+  }
+
+  var deal = real_deal(design)
+  rng.shuffle(edit deal)
+  deal
+}
+
+fn each_followed_by(take deals: List<Deal>, group: Group) -> List<Deal> {
+  for edit deal in deals { deal.push(group) }
+  deals
+}
+
+fn every_split(firsts: Size, seconds: Size) -> List<Deal> {
+  if firsts == 0 { return [List.filled(seconds, Group.second)] }
+  if seconds == 0 { return [List.filled(firsts, Group.first)] }
+  each_followed_by(every_split(firsts - 1, seconds), :first)
+    + each_followed_by(every_split(firsts, seconds - 1), :second)
+}
+
+fn every_toss(count: Size) -> List<Deal> {
+  if count == 0 { return [[]] }
+  shorter = every_toss(count - 1)
+  each_followed_by(shorter, :first) + each_followed_by(shorter, :second)
+}
+
+fn every_deal(design: Design) -> List<Deal> {
+  if design.is_paired {
+    every_toss(design.first_size).map(tosses => with_partners(tosses))
+  } else {
+    every_split(design.first_size, design.second_size)
+  }
+}
+
+// The number of fair deals.
+pub fn arrangements(design: Design) -> Integer {
+  if design.is_paired { return Integer.from_int(2).pow(design.first_size) }
+
+  var ways = Integer.from_int(1)
+  for chosen in 1..=min(design.first_size, design.second_size) {
+    ways = ways.mul_int(design.size() - chosen + 1).div_rounded(Integer.from_int(chosen), :down)
+      else panic("chosen is at least 1")
+  }
+
+  ways
+}
+
+pub type ShuffleCount = Size where it >= 1
+
+pub data Shuffles { deals: List<Deal>, is_complete: Bool }
+
+// Returns every arrangement if there are at most `limit`, or else `limit` random ones.
+pub fn shuffle(design: Design, limit: ShuffleCount, seed: Int) -> Shuffles {
+  var rng = random.new(seed)
+  if arrangements(design).to_int() is some(count) and count <= limit {
+    // In their own order, the first shuffles would look alike and the pile would grow lopsided.
+    var deals = every_deal(design)
+    rng.shuffle(edit deals)
+    return Shuffles { deals, is_complete: true }
+  }
+
+  var deals = List<Deal>()
+  for _ in 0..limit { deals.push(random_deal(design, edit rng)) }
+  Shuffles { deals, is_complete: false }
+}
