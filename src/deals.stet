@@ -22,6 +22,8 @@ pub spec fn is_fair(deal: [Group], design: Design) -> Bool {
     and (not design.is_paired or keeps_partners_apart(deal, design.first_size))
 }
 
+spec fn has_no_repeats(deals: [Deal]) -> Bool { deals.all_distinct(deal => deal) }
+
 // The groups as they really were.
 pub fn real_deal(design: Design) -> Deal {
   claim is_fair(result, design)
@@ -33,7 +35,7 @@ pub fn real_deal(design: Design) -> Deal {
 // Completes a paired deal, given where each pair's first measurement goes.
 fn with_partners(groups: [Group]) -> Deal {
   claim has_sizes(result, groups.size, groups.size) and keeps_partners_apart(result, groups.size)
-  claim result[..groups.size] == groups
+  claim result == groups + groups.map(group => group.other())
 
   var deal = copy groups
   for group in groups { deal.push(group.other()) }
@@ -59,11 +61,26 @@ fn random_deal(design: Design, edit rng: random.Rng) -> Deal {
 }
 
 fn each_followed_by(take deals: List<Deal>, group: Group) -> List<Deal> {
+  claim result.size == (old deals).size
+  claim every at, deal in result { deal == (old deals)[at] + [group] }
+  claim every deal: Deal {
+    result.has(deal) == (deal.last() == group and (old deals).has(deal[..deal.size - 1]))
+  }
+
+  claim if has_no_repeats(old deals) { has_no_repeats(result) }
+
   for edit deal in deals { deal.push(group) }
   deals
 }
 
 fn every_split(firsts: Size, seconds: Size) -> List<Deal> {
+  claim every deal in result { has_sizes(deal, firsts, seconds) }
+  claim every deal: Deal {
+    if has_sizes(deal, firsts, seconds) { result.has(deal) }
+  }
+
+  claim has_no_repeats(result)
+
   if firsts == 0 { return [List.filled(seconds, Group.second)] }
   if seconds == 0 { return [List.filled(firsts, Group.first)] }
   each_followed_by(every_split(firsts - 1, seconds), :first)
@@ -71,12 +88,26 @@ fn every_split(firsts: Size, seconds: Size) -> List<Deal> {
 }
 
 fn every_toss(count: Size) -> List<Deal> {
+  claim every tosses in result { tosses.size == count }
+  claim every tosses: Deal {
+    if tosses.size == count { result.has(tosses) }
+  }
+
+  claim has_no_repeats(result)
+
   if count == 0 { return [[]] }
   shorter = every_toss(count - 1)
   each_followed_by(shorter, :first) + each_followed_by(shorter, :second)
 }
 
 fn every_deal(design: Design) -> List<Deal> {
+  claim every deal in result { is_fair(deal, design) }
+  claim every deal: Deal {
+    if is_fair(deal, design) { result.has(deal) }
+  }
+
+  claim has_no_repeats(result)
+
   if design.is_paired {
     every_toss(design.first_size).map(tosses => with_partners(tosses))
   } else {
@@ -103,6 +134,15 @@ pub data Shuffles { deals: List<Deal>, is_complete: Bool }
 
 // Returns every arrangement if there are at most `limit`, or else `limit` random ones.
 pub fn shuffle(design: Design, limit: ShuffleCount, seed: Int) -> Shuffles {
+  claim every deal in result.deals { is_fair(deal, design) }
+  claim if result.is_complete {
+    has_no_repeats(result.deals) and every deal: Deal {
+      if is_fair(deal, design) { result.deals.has(deal) }
+    }
+  } else {
+    result.deals.size == limit
+  }
+
   var rng = random.new(seed)
   if arrangements(design).to_int() is some(count) and count <= limit {
     // In their own order, the first shuffles would look alike and the pile would grow lopsided.
