@@ -1,0 +1,112 @@
+// The test itself: each shuffle's difference, and whether it's as extreme as the real one.
+import big { Integer }
+import ./deals { Deal, ShuffleCount }
+import ./fraction { Fraction, power_of_ten }
+import ./study { Group, Study }
+
+// Which way a difference has to go to count. The first group's average is the higher or lower one.
+pub type Tail = both | higher | lower
+
+// `score` is the first group's average minus the second's, multiplied by both groups' sizes. That
+// factor is the same for every shuffle, and makes it a whole number of the last decimal place.
+pub data Shuffle { deal: Deal, score: Integer, is_extreme: Bool }
+
+pub data Trial {
+  study: Study,
+  tail: Tail,
+  real_score: Integer,
+  shuffles: List<Shuffle>,
+  is_complete: Bool,  // Every arrangement was tried.
+}
+
+spec fn exact_total(values: [Integer], deal: [Group], group: Group) -> Int {
+  range_list(0, values.size).sum(at => if deal.get(at) == group { values[at].value() } else { 0 })
+}
+
+spec fn exact_score(study: Study, deal: [Group]) -> Int {
+  exact_total(study.values, deal, :first) * deal.count_of(:second)
+    - exact_total(study.values, deal, :second) * deal.count_of(:first)
+}
+
+spec fn counts(score: Int, real: Int, tail: Tail) -> Bool {
+  match tail {
+    :both => score >= max(real, -real) or score <= min(real, -real)
+    :higher => score >= real
+    :lower => score <= real
+  }
+}
+
+fn total(values: [Integer], deal: [Group], group: Group) -> Integer {
+  require deal.size == values.size
+  claim result.value() == exact_total(values, deal, group)
+
+  var sum = Integer.from_int(0)
+  for at, value in values {
+    if deal[at] == group { sum = sum.add(value) }
+  }
+
+  sum
+}
+
+fn score_of(study: Study, deal: [Group]) -> Integer {
+  proved require deals.is_fair(deal, study.design)
+  claim result.value() == exact_score(study, deal)
+
+  total(study.values, deal, :first)
+    .mul_int(study.design.second_size)
+    .sub(total(study.values, deal, :second).mul_int(study.design.first_size))
+}
+
+fn is_as_extreme(score: Integer, real: Integer, tail: Tail) -> Bool {
+  claim result == counts(score.value(), real.value(), tail)
+
+  match tail {
+    :both => score.abs().compare(real.abs()) >= 0
+    :higher => score.compare(real) >= 0
+    :lower => score.compare(real) <= 0
+  }
+}
+
+pub fn run(study: Study, tail: Tail, limit: ShuffleCount, seed: Int) -> Trial {
+  claim result.study == study and result.tail == tail
+  claim result.real_score.value() == exact_score(study, deals.real_deal(study.design))
+  claim every shuffle in result.shuffles {
+    deals.is_fair(shuffle.deal, study.design)
+      and shuffle.score.value() == exact_score(study, shuffle.deal)
+      and shuffle.is_extreme == counts(shuffle.score.value(), result.real_score.value(), tail)
+  }
+
+  claim result.shuffles.map(shuffle => shuffle.deal)
+    == deals.shuffle(study.design, limit, seed).deals
+  claim result.is_complete == deals.shuffle(study.design, limit, seed).is_complete
+
+  // The class is never told that its own result can't happen.
+  claim if result.is_complete { result.shuffles.any(shuffle => shuffle.is_extreme) }
+
+  real_score = score_of(study, deals.real_deal(study.design))
+  dealt = deals.shuffle(study.design, limit, seed)
+  var shuffles = List<Shuffle>()
+  for deal in dealt.deals {
+    score = score_of(study, deal)
+    shuffles.push(Shuffle { deal, score, is_extreme: is_as_extreme(score, real_score, tail) })
+  }
+
+  Trial { study, tail, real_score, shuffles, is_complete: dealt.is_complete }
+}
+
+pub fn Trial.extreme_count(self) -> Size { @shuffles.count(shuffle => shuffle.is_extreme) }
+
+pub fn average(study: Study, deal: [Group], group: Group) -> Fraction {
+  Fraction {
+    top: total(study.values, deal, group),
+    bottom: power_of_ten(study.places).mul_int(study.design.size_of(group)),
+  }
+}
+
+// Turns a score into the difference of averages that it stands for.
+pub fn Trial.difference(self, score: Integer) -> Fraction {
+  sizes = Fraction.of(@study.design.first_size).times(Fraction.of(@study.design.second_size))
+  Fraction.decimal(score, @study.places).over(sizes)
+}
+
+pub fn Trial.real_difference(self) -> Fraction { @difference(@real_score) }
