@@ -128,7 +128,7 @@ pub fn arrangements(design: Design) -> Integer {
   ways
 }
 
-pub type ShuffleCount = Size where it >= 1
+pub type ShuffleCount = Int where it >= 1
 
 pub data Shuffles { deals: List<Deal>, is_complete: Bool }
 

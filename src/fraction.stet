@@ -7,6 +7,8 @@ pub fn Fraction.of(top: Int, bottom: Int = 1) -> Fraction {
   Fraction { top: Integer.from_int(top), bottom: Integer.from_int(bottom) }
 }
 
+pub fn Fraction.whole(top: Integer) -> Fraction { Fraction { top, bottom: Integer.from_int(1) } }
+
 pub fn power_of_ten(exponent: Size) -> Integer { Integer.from_int(10).pow(exponent) }
 
 // Returns the number that has these digits, with `places` of them after the point.
@@ -57,4 +59,17 @@ pub fn Fraction.to_fixed(self, places: Size) -> Text {
   padded = rounded.abs().decimal().pad_start(places + 1, '0')
   point = padded.size - places
   if places == 0 { "{sign}{padded}" } else { "{sign}{padded[..point]}.{padded[point..]}" }
+}
+
+// Returns the lowest and the highest of some whole numbers.
+pub fn extent(numbers: [Integer]) -> (Integer, Integer) {
+  require numbers.size > 0
+
+  var low = numbers[0], high = numbers[0]
+  for number in numbers {
+    if number.compare(low) < 0 { low = number }
+    if number.compare(high) > 0 { high = number }
+  }
+
+  (low, high)
 }

@@ -2,16 +2,25 @@
 import cli
 import io
 import system
+import ./deals { ShuffleCount }
 import ./sheet
-import ./study { Group }
+import ./trial { Tail }
+import ./wording { Notation }
 
 // Shuffles two groups' measurements, to show whether their difference could be luck.
 data Options {
   file: cli.FileOrDash?,  // two columns of CSV, each under its group's name
   paired: Bool,           // each row is a pair, whose measurements only swap with each other
+  // the most to make; if that covers every arrangement, each is tried once
+  shuffles: ShuffleCount = 2000,
+  tail: Tail = :both,  // count big differences either way, or only higher or lower ones
+  seed: Int = 1,       // another seed gives other shuffles
+  unit: Text = "",     // what the measurements are in, such as s or cm
 }
 
-Options is cli.Cli { file as "FILE" }
+Options is cli.Cli {
+  file as "FILE", shuffles as "-n --shuffles", tail as "--tail"
+}
 
 fn report(exit_code: u8, message: Str) -> u8 {
   io.report(exit_code, "luck: {system.unquoted_line(message)}")
@@ -20,10 +29,8 @@ fn report(exit_code: u8, message: Str) -> u8 {
 fn main() -> u8 {
   options = cli.read<Options>("luck") catch e { return cli.report(e) }
   file = io.reader_or_stdin(options.file?.path()).read_all() catch e { return report(2, "{e}") }
-  found = sheet.read(file, options.paired) catch problem { return report(1, problem.message()) }
-  for group in Group.all {
-    io.print_error("{found.name_of(group)}: {found.design.size_of(group)} measured")
-  }
-
+  study = sheet.read(file, options.paired) catch problem { return report(1, problem.message()) }
+  outcome = trial.run(study, options.tail, options.shuffles, options.seed)
+  io.print_error(wording.summary(outcome, Notation.of(outcome, options.unit)))
   0
 }

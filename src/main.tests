@@ -27,3 +27,27 @@ test "a mistake is explained, and nothing is drawn" with scenarios {
       == refusal(1, "line 3: a pair needs a measurement in both columns")
   })
 }
+
+test "the summary gives the averages, the count and a verdict" with scenarios {
+  with_tool(() => {
+    expect run_command("in --unit s").stderr == """
+      Long: 3 measurements, averaging 2.467 s.
+      Short: 3 measurements, averaging 2.133 s.
+      The real difference is +0.333 s.
+      All 20 possible arrangements, once each.
+      4 of 20 shuffles (20.0%) are at least as extreme: 0.333 s or more, either way.
+      It could be luck.
+
+      """
+  })
+}
+
+test "the options choose the shuffles, and which of them count" with scenarios {
+  with_tool(() => {
+    expect run_command("in --paired").stderr.contains("2 of 8 shuffles (25.0%)")
+    expect run_command("in --paired --tail higher").stderr.contains("1 of 8 shuffles (12.5%) is")
+    expect run_command("in --tail lower").stderr.contains("19 of 20 shuffles (95.0%)")
+    expect run_command("in -n 19").stderr.contains("19 random shuffles, from 20 possible")
+    expect run_command(each("in -n 0", "in --tail up")).exit_code == 2
+  })
+}

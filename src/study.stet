@@ -44,3 +44,9 @@ pub fn Study.name_of(self, group: Group) -> Str {
 pub fn Study.measurements(self) -> List<Fraction> {
   @values.map(value => Fraction.decimal(value, @places))
 }
+
+// Returns the lowest measurement and the highest.
+pub fn Study.extent(self) -> (Fraction, Fraction) {
+  (low, high) = fraction.extent(@values)
+  (Fraction.decimal(low, @places), Fraction.decimal(high, @places))
+}

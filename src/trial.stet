@@ -96,10 +96,10 @@ pub fn run(study: Study, tail: Tail, limit: ShuffleCount, seed: Int) -> Trial {
 
 pub fn Trial.extreme_count(self) -> Size { @shuffles.count(shuffle => shuffle.is_extreme) }
 
-pub fn average(study: Study, deal: [Group], group: Group) -> Fraction {
+pub fn Trial.average(self, deal: [Group], group: Group) -> Fraction {
   Fraction {
-    top: total(study.values, deal, group),
-    bottom: power_of_ten(study.places).mul_int(study.design.size_of(group)),
+    top: total(@study.values, deal, group),
+    bottom: power_of_ten(@study.places).mul_int(@study.design.size_of(group)),
   }
 }
 

@@ -31,8 +31,7 @@ test "with no real difference, every shuffle is as extreme" {
 test "a score stands for the difference of the averages" (firsts: Sample, seconds: Sample) {
   found = trial_of(tenths(firsts), tenths(seconds), limit: 10)
   for shuffle in found.shuffles {
-    gap = average(found.study, shuffle.deal, :first)
-      .minus(average(found.study, shuffle.deal, :second))
+    gap = found.average(shuffle.deal, :first).minus(found.average(shuffle.deal, :second))
     expect gap.minus(found.difference(shuffle.score)).sign() == 0
   }
 }

@@ -1,0 +1,110 @@
+// Puts a trial into words, for the picture and the terminal alike.
+import ./deals
+import ./fraction { Fraction }
+import ./study { Group }
+import ./trial { Trial }
+
+// How averages and differences are written.
+pub data Notation { places: Size, unit: Text }
+
+// Uses enough places to tell the averages apart, and never shows a real difference as zero.
+pub fn Notation.of(trial: Trial, unit: Str) -> Notation {
+  (low, high) = trial.study.extent()
+  spread = high.minus(low)
+  var places = 0
+  while places < trial.study.places + 2
+      and Fraction.whole(spread.digits(places)).is_below(Fraction.of(200)) {
+    places += 1
+  }
+
+  real = trial.real_difference()
+  while real.sign() != 0 and real.digits(places).is_zero() { places += 1 }
+  Notation { places, unit }
+}
+
+pub fn number(value: Fraction, places: Size) -> Text { value.to_fixed(places).replace("-", "−") }
+
+pub fn signed_number(value: Fraction, places: Size) -> Text {
+  "{if value.digits(places).sign() > 0 { "+" } else { "" }}{number(value, places)}"
+}
+
+fn Notation.with_unit(self, digits: Str) -> Text {
+  if @unit.is_empty() { digits } else { "{digits} {@unit}" }
+}
+
+pub fn Notation.amount(self, value: Fraction) -> Text { @with_unit(number(value, @places)) }
+
+pub fn Notation.difference(self, value: Fraction) -> Text {
+  @with_unit(signed_number(value, @places))
+}
+
+// Only none is 0%, and only all is 100%.
+fn percentage(part: Size, whole: Size) -> Text {
+  if part == 0 { return "0%" }
+  if part == whole { return "100%" }
+  if part * 1000 < whole { return "under 0.1%" }
+  if (whole - part) * 1000 < whole { return "over 99.9%" }
+  "{Fraction.of(100 * part, whole).to_fixed(1)}%"
+}
+
+// Says how the shuffles were chosen.
+pub fn method(trial: Trial) -> Text {
+  count = trial.shuffles.size
+  if trial.is_complete {
+    return "All {count.with_commas()} possible arrangements, once each"
+  }
+
+  chosen = count.with_noun("random shuffle", "random shuffles")
+  if deals.arrangements(trial.study.design).to_int() is some(all) and all <= 1_000_000_000_000 {
+    return "{chosen}, from {all.with_commas()} possible arrangements"
+  }
+
+  "{chosen}, from over a trillion possible arrangements"
+}
+
+// Says which shuffles count.
+pub fn criterion(trial: Trial, notation: Notation) -> Text {
+  real = trial.real_difference()
+  match trial.tail {
+    :both => "{notation.amount(real.abs())} or more, either way"
+    :higher => "{notation.difference(real)} or higher"
+    :lower => "{notation.difference(real)} or lower"
+  }
+}
+
+pub fn count_so_far(trial: Trial, counted: Size) -> Text {
+  "{counted.with_commas()} of {trial.shuffles.size.with_noun("shuffle", "shuffles")}"
+}
+
+pub fn tally(trial: Trial) -> Text {
+  count = trial.extreme_count()
+  share = percentage(count, trial.shuffles.size)
+  "{count_so_far(trial, count)} ({share}) {if count == 1 { "is" } else { "are" }} at least as extreme"
+}
+
+pub fn verdict(trial: Trial) -> Str {
+  // Random shuffles may miss the real arrangement, so it's added. Otherwise a handful of shuffles
+  // with no extreme one would pass for strong evidence.
+  real = if trial.is_complete { 0 } else { 1 }
+  (extreme, all) = (trial.extreme_count() + real, trial.shuffles.size + real)
+  if extreme * 100 <= all { return "Luck alone hardly ever does this." }
+  if extreme * 20 <= all { return "Luck alone seldom does this." }
+  if extreme * 5 <= all { return "It could be luck." }
+  "It could easily be luck."
+}
+
+pub fn summary(trial: Trial, notation: Notation) -> Text {
+  study = trial.study
+  var lines = List<Text>()
+  for group in Group.all {
+    size = study.design.size_of(group).with_noun("measurement", "measurements")
+    average = trial.average(deals.real_deal(study.design), group)
+    lines.push("{study.name_of(group)}: {size}, averaging {notation.amount(average)}.")
+  }
+
+  lines.push("The real difference is {notation.difference(trial.real_difference())}.")
+  lines.push("{method(trial)}.")
+  lines.push("{tally(trial)}: {criterion(trial, notation)}.")
+  lines.push(verdict(trial))
+  lines.join("\n")
+}

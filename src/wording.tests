@@ -1,0 +1,43 @@
+import ./helpers { trial_of }
+
+expect percentage(0, 5000) == "0%"
+expect percentage(1, 5000) == "under 0.1%"
+expect percentage(1, 1000) == "0.1%"
+expect percentage(2, 3) == "66.7%"
+expect percentage(999, 1000) == "99.9%"
+expect percentage(4999, 5000) == "over 99.9%"
+expect percentage(7, 7) == "100%"
+
+fn written_difference(firsts: Str, seconds: Str) -> Text {
+  found = trial_of(firsts, seconds)
+  Notation.of(found, "s").difference(found.real_difference())
+}
+
+expect written_difference("2.15 2.90", "2.00 2.41") == "+0.320 s"
+expect written_difference("120 340", "200 500") == "−120 s"
+expect written_difference("0 1000.001", "0 1000") == "+0.001 s"
+expect written_difference("3 3", "3") == "0.00 s"
+
+expect criterion(trial_of("1", "3"), Notation { places: 0, unit: "" }) == "2 or more, either way"
+
+expect criterion(trial_of("1", "3", tail: :lower), Notation { places: 0, unit: "" })
+  == "−2 or lower"
+
+expect method(trial_of("1 2 3", "4 5 6", limit: 1))
+  == "1 random shuffle, from 20 possible arrangements"
+
+expect method(trial_of("1 ".repeat(40), "2 ".repeat(40), limit: 5))
+  == "5 random shuffles, from over a trillion possible arrangements"
+
+test "the verdict follows the share of extreme shuffles" {
+  expect verdict(trial_of("9", "0 ".repeat(99))) == "Luck alone hardly ever does this."
+  expect verdict(trial_of("9", "0 ".repeat(each(19, 98)))) == "Luck alone seldom does this."
+  expect verdict(trial_of("9", "0 ".repeat(each(4, 18)))) == "It could be luck."
+  expect verdict(trial_of("9", "0 0 0")) == "It could easily be luck."
+}
+
+test "a handful of random shuffles isn't strong evidence" {
+  found = trial_of("9 ".repeat(10), "0 ".repeat(10), limit: 5)
+  expect found.extreme_count() == 0
+  expect verdict(found) == "It could be luck."
+}
