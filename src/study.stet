@@ -50,3 +50,6 @@ pub fn Study.extent(self) -> (Fraction, Fraction) {
   (low, high) = fraction.extent(@values)
   (Fraction.decimal(low, @places), Fraction.decimal(high, @places))
 }
+
+// The smallest difference that two measurements could have, such as 0.01.
+pub fn Study.last_place(self) -> Fraction { Fraction.decimal(Integer.from_int(1), @places) }

@@ -1,0 +1,171 @@
+// Where each shuffle's dot comes to rest. This has no say in which shuffles are extreme.
+import big { Integer }
+import ./axis { Axis }
+import ./fraction { Fraction }
+import ./trial { Trial }
+
+pub const floor = 824.0
+pub const height = 262.0
+
+const left = 150
+const right = 1050
+const max_diameter = 22.0
+const max_block_width = 150.0
+
+pub data Point { x: F64, y: F64 }
+
+// `dots` has the center of each shuffle's dot, in the order of the shuffles.
+pub data Pile { axis: Axis, diameter: F64, dots: List<Point> }
+
+// Scores only come in multiples of some step. A bin holds a whole number of steps, since otherwise
+// some bins would hold more than others, and the pile would look like a comb. Steps are counted
+// from the real score toward the extreme ones, so that bin 0 starts where the counting does.
+type Steps { counts: List<Integer>, size: Fraction, direction: F64 }
+
+// The dots of a bin are stacked in rows of `columns`.
+type Packing { bins: List<Int>, bin_width: F64, is_one_step: Bool, columns: Int, diameter: F64 }
+
+// Zero is in the middle, and the real difference always fits.
+fn axis_for(trial: Trial) -> Axis {
+  (_, furthest) =
+    fraction.extent(trial.shuffles.map(shuffle => shuffle.score.abs()) + [trial.real_score.abs()])
+  high = if furthest.is_zero() { trial.study.last_place() } else { trial.difference(furthest) }
+  Axis { low: high.negated(), high, left, right }
+}
+
+fn steps_of(trial: Trial) -> Steps {
+  claim result.counts.size == trial.shuffles.size
+
+  direction = match trial.tail {
+    :both => if trial.real_score.negative { -1 } else { 1 }
+    :higher => 1
+    :lower => -1
+  }
+
+  offsets = trial.shuffles.map(shuffle => shuffle.score.sub(trial.real_score).mul_int(direction))
+  var common = big.Nat.zero()
+  for offset in offsets { common = common.gcd(offset.magnitude) }
+  if common.is_zero() {
+    return Steps { counts: offsets, size: trial.study.last_place(), direction: F64(direction) }
+  }
+
+  step = common.to_integer()
+  Steps {
+    counts: offsets.map(offset => floor_divide(offset, step)),
+    size: trial.difference(step),
+    direction: F64(direction),
+  }
+}
+
+fn floor_divide(top: Integer, bottom: Integer) -> Integer {
+  Fraction { top, bottom }.rounded(:floor)
+}
+
+// Returns each dot's place in its bin, which is the number of dots that got there first.
+fn places_in(bins: [Int]) -> List<Int> {
+  claim result.size == bins.size
+  claim every at, place in result { place == bins[..at].count_of(bins[at]) }
+
+  // No dot lands on another.
+  claim every later in 0..bins.size {
+    every earlier in 0..later {
+      bins[earlier] != bins[later] or result[earlier] < result[later]
+    }
+  }
+
+  var counts = Map<Int, Int>(), places = List<Int>()
+  for at, bin in bins {
+    invariant places.size == at
+    invariant every other: Int { (counts.get(other) else 0) == bins[..at].count_of(other) }
+    invariant every done in 0..at { places[done] == bins[..done].count_of(bins[done]) }
+    invariant every done in 0..at { places[done] < (counts.get(bins[done]) else 0) }
+    invariant every later in 0..at {
+      every earlier in 0..later {
+        bins[earlier] != bins[later] or places[earlier] < places[later]
+      }
+    }
+
+    place = counts.get(bin) else 0
+    places.push(place)
+    counts[bin] = place + 1
+  }
+
+  places
+}
+
+fn largest_dot(width: F64, columns: Int, count: Int) -> F64 {
+  min(max_diameter, min(width / F64(columns), height / F64(count.ceil_div(columns))))
+}
+
+// Packs the dots in bins of about `target` pixels, or of one step if that's wider.
+fn pack(steps: Steps, axis: Axis, target: Fraction) -> Packing {
+  claim result.bins.size == steps.counts.size
+
+  fitting = axis.amount(target).over(steps.size).rounded(:floor)
+  steps_per_bin = if fitting.is_zero() { Integer.from_int(1) } else { fitting }
+  bins = steps.counts.map(count => {
+    floor_divide(count, steps_per_bin).to_int() else panic("the axis holds few bins")
+  })
+
+  bin_width = axis.length(steps.size.times(Fraction.whole(steps_per_bin)))
+  fullest = 1 + (places_in(bins).max() else panic("there's a shuffle"))
+
+  var columns = 1, diameter = largest_dot(bin_width, 1, fullest)
+  block_width = min(0.9 * bin_width, max_block_width)
+  for more in 2..=fullest {
+    fitted = largest_dot(block_width, more, fullest)
+    if fitted > diameter { (columns, diameter) = (more, fitted) }
+  }
+
+  Packing { bins, bin_width, is_one_step: steps_per_bin.to_int() == 1, columns, diameter }
+}
+
+// Larger dots are better. But a wide bin of unequal scores blurs where each belongs, so its dots
+// have to be much larger to be worth it.
+fn Packing.merit(self) -> F64 {
+  if @columns == 1 or @is_one_step { @diameter } else { 0.6 * @diameter }
+}
+
+fn best_packing(steps: Steps, axis: Axis) -> Packing {
+  claim result.bins.size == steps.counts.size
+
+  var hundredths = 2400
+  var best = pack(steps, axis, Fraction.of(hundredths, 100))
+  var is_finest = best.is_one_step
+  while not is_finest and F64(hundredths) / 100.0 > best.merit() and hundredths > 10 {
+    hundredths = hundredths * 9 / 10
+    narrower = pack(steps, axis, Fraction.of(hundredths, 100))
+    is_finest = narrower.is_one_step
+    if narrower.merit() > best.merit() { best = narrower }
+  }
+
+  best
+}
+
+// Fills a row from its middle outward, and returns the distance from the middle in dots.
+fn offset_in_row(place: Int, columns: Int) -> F64 {
+  turn = place % columns
+  column = (columns - 1) / 2 + if turn % 2 == 1 { (turn + 1) / 2 } else { -turn / 2 }
+  F64(column) - F64(columns - 1) / 2.0
+}
+
+pub fn Pile.of(trial: Trial) -> Pile {
+  claim result.dots.size == trial.shuffles.size
+
+  axis = axis_for(trial)
+  steps = steps_of(trial)
+  Packing { bins, bin_width, columns, diameter, .. } = best_packing(steps, axis)
+  real_x = axis.x(trial.real_difference())
+  first_middle = (bin_width - axis.length(steps.size)) / 2.0
+
+  var dots = List<Point>()
+  for at, place in places_in(bins) {
+    middle = real_x + steps.direction * (first_middle + F64(bins[at]) * bin_width)
+    dots.push(Point {
+      x: middle + offset_in_row(place, columns) * diameter,
+      y: floor - (F64(place / columns) + 0.5) * diameter,
+    })
+  }
+
+  Pile { axis, diameter, dots }
+}
