@@ -3,6 +3,7 @@ import cli
 import io
 import system
 import ./deals { ShuffleCount }
+import ./picture
 import ./sheet
 import ./trial { Tail }
 import ./wording { Notation }
@@ -10,27 +11,41 @@ import ./wording { Notation }
 // Shuffles two groups' measurements, to show whether their difference could be luck.
 data Options {
   file: cli.FileOrDash?,  // two columns of CSV, each under its group's name
+  out: cli.File?,         // where to save the SVG, in place of printing it
   paired: Bool,           // each row is a pair, whose measurements only swap with each other
   // the most to make; if that covers every arrangement, each is tried once
   shuffles: ShuffleCount = 2000,
   tail: Tail = :both,  // count big differences either way, or only higher or lower ones
-  seed: Int = 1,       // another seed gives other shuffles
-  unit: Text = "",     // what the measurements are in, such as s or cm
+  seed: Int = 1,  // another seed gives other shuffles
+  unit: Text = "",  // what the measurements are in, such as s or cm
+  title: Text = "Could it be luck?",  // the heading of the picture
 }
 
 Options is cli.Cli {
-  file as "FILE", shuffles as "-n --shuffles", tail as "--tail"
+  file as "FILE", out as "-o --out", shuffles as "-n --shuffles", tail as "--tail"
 }
 
 fn report(exit_code: u8, message: Str) -> u8 {
   io.report(exit_code, "luck: {system.unquoted_line(message)}")
 }
 
+fn would_overwrite_input(options: Options) -> Bool {
+  (some(input), some(out)) = (options.file?.path(), options.out?.path()) else return false
+  io.is_same_file(input, out)
+}
+
 fn main() -> u8 {
   options = cli.read<Options>("luck") catch e { return cli.report(e) }
   file = io.reader_or_stdin(options.file?.path()).read_all() catch e { return report(2, "{e}") }
+  if would_overwrite_input(options) catch e { return report(3, "{e}") } {
+    return report(2, "--out would overwrite the measurements")
+  }
+
   study = sheet.read(file, options.paired) catch problem { return report(1, problem.message()) }
   outcome = trial.run(study, options.tail, options.shuffles, options.seed)
-  io.print_error(wording.summary(outcome, Notation.of(outcome, options.unit)))
+  notation = Notation.of(outcome, options.unit)
+  svg = picture.draw(outcome, notation, options.title)
+  io.save_or_print(options.out?.path(), add => add(svg)) catch e { return report(3, "{e}") }
+  io.print_error(wording.summary(outcome, notation))
   0
 }

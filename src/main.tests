@@ -1,5 +1,5 @@
 // These tests run the real main on a simulated machine.
-import server/scenarios { CommandResult, run_command }
+import server/scenarios { CommandResult, read_file, run_command }
 
 const flights = "Long,Short\n2.5,2.0\n2.7,2.3\n2.2,2.1\n"
 
@@ -49,5 +49,18 @@ test "the options choose the shuffles, and which of them count" with scenarios {
     expect run_command("in --tail lower").stderr.contains("19 of 20 shuffles (95.0%)")
     expect run_command("in -n 19").stderr.contains("19 random shuffles, from 20 possible")
     expect run_command(each("in -n 0", "in --tail up")).exit_code == 2
+  })
+}
+
+test "the picture is printed or saved, but never over the measurements" with scenarios {
+  with_tool(() => {
+    printed = run_command("in --title Wings").stdout
+    expect printed.starts_with("<svg ") and printed.contains("<title>Wings</title>")
+    expect run_command("in --title Wings -o out.svg").stdout == ""
+    expect read_file("out.svg") == printed
+
+    expect run_command("in -o ./in") == refusal(2, "--out would overwrite the measurements")
+    expect read_file("in") == flights
+    expect run_command("in -o nowhere/out.svg").exit_code == 3
   })
 }

@@ -38,6 +38,10 @@ pub fn Notation.difference(self, value: Fraction) -> Text {
   @with_unit(signed_number(value, @places))
 }
 
+pub fn Notation.axis_title(self, title: Str) -> Text {
+  if @unit.is_empty() { title } else { "{title} ({@unit})" }
+}
+
 // Only none is 0%, and only all is 100%.
 fn percentage(part: Size, whole: Size) -> Text {
   if part == 0 { return "0%" }

@@ -1,0 +1,51 @@
+// Pieces that all parts of the picture use.
+import markup
+import unicode
+import ./axis { Axis }
+import ./fraction { Fraction }
+
+pub const width = 1200.0
+pub const height = 900.0
+
+// Rounds a length, to keep the file small.
+pub fn px(length: F64) -> F64 { (length * 100.0).round() / 100.0 }
+
+// An estimate, since the viewer chooses the font.
+pub fn text_width(text: Str, size: F64) -> F64 { 0.6 * size * F64(unicode.display_width(text)) }
+
+// Returns `size`, or less if the text would be wider than `room`.
+pub fn fitted_size(text: Str, size: F64, room: F64) -> F64 {
+  needed = text_width(text, size)
+  if needed <= room { size } else { px(size * room / needed) }
+}
+
+// A line of text that shrinks to fit across a card.
+pub fn line(text: Str, x: F64, y: F64, size: F64, class: Str) -> Html {
+  "<text class='{class}' x='{px(x)}' y='{px(y)}' font-size='{fitted_size(text, size, 1080.0)}'>{text}</text>\n"
+}
+
+pub fn card(top: F64, bottom: F64) -> Html {
+  "<rect class='card' x='24' y='{top}' width='{width - 48.0}' height='{bottom - top}' rx='14'/>\n"
+}
+
+// White text in a rounded box. It's centered on `x`, unless that would take it off the card.
+pub fn pill(text: Str, x: F64, y: F64, class: Str) -> Html {
+  size = fitted_size(text, 14.0, 400.0)
+  half = text_width(text, size) / 2.0 + 9.0
+  middle = x.clamp(32.0 + half, width - 32.0 - half)
+  label = line(text, middle, y + 0.35 * size, size, "white bold middle")
+  "<rect class='{class}' x='{px(middle - half)}' y='{y - 11.0}' width='{px(2.0 * half)}' height='22' rx='11'/>{label}"
+}
+
+// Grid lines from `top` to `bottom`, each with its number below.
+pub fn grid(axis: Axis, top: F64, bottom: F64, label: fn(Fraction, Size) -> Text) -> Html {
+  parts = axis.ticks(70, 50).map(tick => {
+    x = px(axis.x(tick.value))
+    text = label(tick.value, tick.places)
+    number = line(text, x, bottom + 19.0, fitted_size(text, 14.0, 66.0), "quiet middle")
+    part: Html = "<path class='grid' d='M{x} {top}V{bottom}'/>{number}"
+    part
+  })
+
+  Html.join(parts)
+}

@@ -1,0 +1,56 @@
+// These tests read the finished SVG, as a viewer would.
+import html { Tag }
+import ./helpers { Sample, tenths, trial_of }
+import ./trial { Tail }
+
+fn svg_of(trial: Trial) -> Text { draw(trial, Notation.of(trial, "s"), "Title") }
+
+fn tags_of(svg: Str) -> List<Tag> {
+  html.tokens(svg).filter_map(token => if token is :start(tag) { some(tag) } else { none })
+}
+
+fn has_class(tag: Tag, class: Str) -> Bool { (tag.get("class") else "").words().has(class) }
+
+fn number(tag: Tag, attribute: Str) -> F64 {
+  tag.get(attribute)?.to_float() else panic("{attribute} is a number")
+}
+
+test "each shuffle has one dot, which is red if it's extreme" (
+  firsts: Sample,
+  seconds: Sample,
+  tail: Tail,
+) {
+  found = trial_of(tenths(firsts), tenths(seconds), tail: tail, limit: 20)
+  svg = svg_of(found)
+  dots = tags_of(svg).filter(tag => has_class(tag, "dot"))
+  expect dots.map(dot => has_class(dot, "extreme")) == found.shuffles.map(it => it.is_extreme)
+  expect svg.contains(">{found.extreme_count()} of {dots.size} shuffles (")
+  expect not svg.contains("NaN")
+}
+
+test "a tie and a near miss share a column, and only the tie is red" {
+  // A column always starts at the real difference, so this can only happen at its mirror image.
+  found = trial_of("1", "0.999999 -0.999999 -1")
+  dots = tags_of(svg_of(found)).filter(tag => has_class(tag, "dot") and number(tag, "cx") < 600.0)
+  expect dots.size == 2
+  expect number(dots[0], "cx") == number(dots[1], "cx")
+  expect dots.count(dot => has_class(dot, "extreme")) == 1
+}
+
+test "the shading covers the red dots that are beyond the real difference, and no gray ones" {
+  (firsts, seconds) = each(("1 4 6 9", "2 3 5 7"), ("2 3 5 7", "1 4 6 9"))
+  tags = tags_of(svg_of(trial_of(firsts, seconds, tail: each(Tail.all))))
+  zones = tags.filter(tag => has_class(tag, "zone"))
+  for dot in tags.filter(tag => has_class(tag, "dot")) {
+    x = number(dot, "cx")
+    is_shaded = zones.any(zone => -12.0 < x - number(zone, "x") < number(zone, "width") + 12.0)
+    expect is_shaded == has_class(dot, "extreme")
+  }
+}
+
+test "the user's words can't become markup" {
+  var found = trial_of("1", "2")
+  found.study.first_name = "<script>&\u{1}"
+  svg = draw(found, Notation.of(found, "<script>"), "</title><script>")
+  expect not svg.contains("<script") and not svg.contains("\u{1}")
+}
