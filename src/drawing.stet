@@ -28,10 +28,14 @@ pub fn card(top: F64, bottom: F64) -> Html {
   "<rect class='card' x='24' y='{top}' width='{width - 48.0}' height='{bottom - top}' rx='14'/>\n"
 }
 
+fn pill_text_size(text: Str) -> F64 { fitted_size(text, 14.0, 300.0) }
+
+pub fn pill_width(text: Str) -> F64 { text_width(text, pill_text_size(text)) + 18.0 }
+
 // White text in a rounded box. It's centered on `x`, unless that would take it off the card.
 pub fn pill(text: Str, x: F64, y: F64, class: Str) -> Html {
-  size = fitted_size(text, 14.0, 400.0)
-  half = text_width(text, size) / 2.0 + 9.0
+  size = pill_text_size(text)
+  half = pill_width(text) / 2.0
   middle = x.clamp(32.0 + half, width - 32.0 - half)
   label = line(text, middle, y + 0.35 * size, size, "white bold middle")
   "<rect class='{class}' x='{px(middle - half)}' y='{y - 11.0}' width='{px(2.0 * half)}' height='22' rx='11'/>{label}"

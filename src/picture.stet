@@ -1,6 +1,9 @@
 // The whole SVG.
 import markup
+import ./deals
 import ./drawing { height, width }
+import ./lanes { Lanes }
+import ./lanes_view { Scene }
 import ./pile_view
 import ./trial { Trial }
 import ./wording { Notation }
@@ -22,9 +25,13 @@ fn conclusion(trial: Trial, notation: Notation) -> Html {
 }
 
 pub fn draw(trial: Trial, notation: Notation, title: Str) -> Text {
+  real_deal = deals.real_deal(trial.study.design)
+  lanes = Lanes.of(trial.study, [real_deal])
   parts = [
     drawing.line(title, 600.0, 50.0, 32.0, "bold middle"),
     drawing.line(wording.method(trial), 600.0, 78.0, 16.0, "quiet middle"),
+    lanes_view.backdrop(trial, lanes),
+    lanes_view.draw(trial, lanes, Scene.of(trial, lanes, notation, real_deal)),
     pile_view.draw(trial, notation),
     conclusion(trial, notation),
   ]

@@ -54,3 +54,15 @@ test "the user's words can't become markup" {
   svg = draw(found, Notation.of(found, "<script>"), "</title><script>")
   expect not svg.contains("<script") and not svg.contains("\u{1}")
 }
+
+test "the real groups are shown with their averages, and only pairs are tied together" {
+  is_paired = each(true, false)
+  svg = svg_of(trial_of("1.5 4", "2 2.5", is_paired: is_paired))
+  for text in [
+    "1.5", "4.0", "2.0", "2.5", "average 2.75 s", "average 2.25 s", "difference +0.50 s",
+  ] {
+    expect svg.contains(">{text}</text>")
+  }
+
+  expect tags_of(svg).any(tag => has_class(tag, "tether")) == is_paired
+}
