@@ -3,12 +3,23 @@ import markup
 import unicode
 import ./axis { Axis }
 import ./fraction { Fraction }
+import ./timeline { Span }
 
 pub const width = 1200.0
 pub const height = 900.0
 
 // Rounds a length, to keep the file small.
 pub fn px(length: F64) -> F64 { (length * 100.0).round() / 100.0 }
+
+// Shows `content` only during `span`. A viewer that doesn't animate never shows it.
+pub fn during(span: Span, content: Html) -> Html {
+  "<g class='brief' visibility='hidden' style='--at:{span.start}ms;--for:{span.length}ms'>\n{content}</g>\n"
+}
+
+// Shows `content` from `start` on.
+pub fn from(start: Int, content: Html) -> Html {
+  "<g class='later' style='--at:{start}ms'>\n{content}</g>\n"
+}
 
 // An estimate, since the viewer chooses the font.
 pub fn text_width(text: Str, size: F64) -> F64 { 0.6 * size * F64(unicode.display_width(text)) }

@@ -5,6 +5,7 @@ import ./drawing { px }
 import ./lanes { Lanes, inner_edge, middle, outer_edge, y_at }
 import ./pile { Point }
 import ./study { Group }
+import ./timeline { Span }
 import ./trial { Trial }
 import ./wording { Notation }
 
@@ -30,6 +31,8 @@ pub fn Scene.of(trial: Trial, lanes: Lanes, notation: Notation, deal: [Group]) -
   }
 }
 
+pub fn Scene.gap_center(self) -> Point { Point { x: (@first.x + @second.x) / 2.0, y: middle } }
+
 fn lane(trial: Trial, group: Group) -> Html {
   top = min(y_at(group, inner_edge), y_at(group, outer_edge))
   name = "{trial.study.name_of(group)} ({trial.study.design.size_of(group).with_commas()})"
@@ -49,47 +52,77 @@ pub fn backdrop(trial: Trial, lanes: Lanes) -> Html {
 }
 
 // A chip keeps the color of the group that it was really in.
-fn chip(lanes: Lanes, at: Size, origin: Group, center: Point) -> Html {
+fn chip(lanes: Lanes, at: Size, origin: Group, before: Point, center: Point) -> Html {
   (width, height) = (lanes.chip.width - 1.0, lanes.chip.height - 1.0)
-  size = px(min(13.0, 0.8 * height))
-  var label: Html = ""
+  var shape: Html = "<rect x='{px(center.x - width / 2.0)}' y='{px(center.y - height / 2.0)}' width='{px(width)}' height='{px(height)}' rx='{px(height / 2.0)}'/>"
   if lanes.chip.is_labeled {
-    label = "<text x='{px(center.x)}' y='{px(center.y + 0.36 * size)}' font-size='{size}'>{lanes.labels[at]}</text>"
+    size = px(min(13.0, 0.8 * height))
+    shape.add(
+      "<text x='{px(center.x)}' y='{px(center.y + 0.36 * size)}' font-size='{size}'>{lanes.labels[at]}</text>"
+    )
   }
 
-  "<g class='chip {origin.name}'><rect x='{px(center.x - width / 2.0)}' y='{px(center.y - height / 2.0)}' width='{px(width)}' height='{px(height)}' rx='{px(height / 2.0)}'/>{label}</g>\n"
+  if before.y == center.y { return "<g class='chip {origin.name}'>{shape}</g>\n" }
+  "<g class='chip {origin.name} hop' style='--dy:{px(before.y - center.y)}px'>{shape}</g>\n"
 }
 
-fn tether(one: Point, partner: Point) -> Html {
-  "<path class='tether' d='M{px(one.x)} {px(one.y)}L{px(partner.x)} {px(partner.y)}'/>\n"
+// The line between two partners. Scaling it vertically keeps its ends on both chips as they move.
+fn tether(before: Scene, after: Scene, one: Size, partner: Size) -> Html {
+  (start, end) = (after.chips[one], after.chips[partner])
+  scale = (before.chips[partner].y - before.chips[one].y) / (end.y - start.y)
+  shift = before.chips[one].y - scale * start.y
+  "<path class='tether' d='M{px(start.x)} {px(start.y)}L{px(end.x)} {px(end.y)}' style='--dy:{px(shift)}px;--scale:{scale}'/>\n"
 }
 
-fn average_line(group: Group, average: Readout) -> Html {
-  "<path class='average {group.name}' d='M{px(average.x)} {middle}V{y_at(group, outer_edge - 24.0)}'/>\n"
+fn sliding(before: Readout, after: Readout, content: Html) -> Html {
+  "<g class='slide' style='--dx:{px(before.x - after.x)}px'>{content}</g>\n"
 }
 
-fn gap_bar(scene: Scene) -> Html {
-  "<rect class='ink' y='{middle - 3.0}' width='1' height='6' transform='translate({px(scene.second.x)}) scale({px(scene.first.x - scene.second.x)} 1)'/>\n"
+fn average_line(before: Readout, after: Readout, group: Group) -> Html {
+  end = y_at(group, outer_edge - 24.0)
+  sliding(before, after, "<path class='average {group.name}' d='M{px(after.x)} {middle}V{end}'/>")
 }
 
-fn readout(shown: Readout, y: F64, class: Str) -> Html {
-  drawing.pill(shown.text, shown.x, y, class)
+fn gap_bar(before: Scene, after: Scene) -> Html {
+  (old_x, old_width) = (px(before.second.x), px(before.first.x - before.second.x))
+  (x, width) = (px(after.second.x), px(after.first.x - after.second.x))
+  """
+    <rect class='ink stretch' y='{middle - 3.0}' width='1' height='6' transform='translate({x}) scale({width} 1)'
+    style='--old-x:{old_x}px;--old-width:{old_width};--x:{x}px;--width:{width}'/>
+
+    """
 }
 
-pub fn draw(trial: Trial, lanes: Lanes, scene: Scene) -> Html {
+// The text changes halfway through the slide.
+fn readout(before: Readout, after: Readout, y: F64, class: Str) -> Html {
+  old_pill = drawing.pill(before.text, after.x, y, class)
+  new_pill = drawing.pill(after.text, after.x, y, class)
+  sliding(
+    before,
+    after,
+    "<g class='before' opacity='0'>{old_pill}</g><g class='after'>{new_pill}</g>",
+  )
+}
+
+// Draws `after`. During `motion` the chips get there from `before`, and then the averages do.
+pub fn draw(trial: Trial, lanes: Lanes, before: Scene, after: Scene, motion: Span) -> Html {
   design = trial.study.design
-  var parts: List<Html> = [average_line(:first, scene.first), average_line(:second, scene.second)]
+  var parts = List<Html>()
+  parts.push(average_line(before.first, after.first, :first))
+  parts.push(average_line(before.second, after.second, :second))
   if design.is_paired {
     for pair in 0..design.first_size {
-      parts.push(tether(scene.chips[pair], scene.chips[design.first_size + pair]))
+      parts.push(tether(before, after, pair, design.first_size + pair))
     }
   }
 
-  for at, origin in deals.real_deal(design) { parts.push(chip(lanes, at, origin, scene.chips[at])) }
+  for at, origin in deals.real_deal(design) {
+    parts.push(chip(lanes, at, origin, before.chips[at], after.chips[at]))
+  }
 
-  parts.push(gap_bar(scene))
-  parts.push(readout(scene.first, y_at(:first, 24.0), "first"))
-  parts.push(readout(scene.second, y_at(:second, 24.0), "second"))
-  parts.push(readout(scene.gap, middle, "ink"))
-  Html.join(parts)
+  parts.push(gap_bar(before, after))
+  parts.push(readout(before.first, after.first, y_at(:first, 24.0), "first"))
+  parts.push(readout(before.second, after.second, y_at(:second, 24.0), "second"))
+  parts.push(readout(before.gap, after.gap, middle, "ink"))
+  "<g class='scene' style='--start:{motion.start}ms;--span:{motion.length}ms'>\n{parts}</g>\n"
 }

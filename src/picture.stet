@@ -4,7 +4,9 @@ import ./deals
 import ./drawing { height, width }
 import ./lanes { Lanes }
 import ./lanes_view { Scene }
+import ./pile { Point }
 import ./pile_view
+import ./timeline { Span, Timeline }
 import ./trial { Trial }
 import ./wording { Notation }
 
@@ -24,16 +26,46 @@ fn conclusion(trial: Trial, notation: Notation) -> Html {
   )
 }
 
+// The real groups, then each frame's shuffle, and then the real groups again.
+fn performance(
+  trial: Trial,
+  lanes: Lanes,
+  timeline: Timeline,
+  real: Scene,
+  scenes: [Scene],
+) -> Html {
+  opening = Span.between(0, timeline.shuffling.start)
+  var parts = List<Html>()
+  parts.push(drawing.during(opening, lanes_view.draw(trial, lanes, real, real, opening)))
+  for at, frame in timeline.frames {
+    before = if at == 0 { real } else { scenes[at - 1] }
+    parts.push(
+      drawing.during(frame.shown, lanes_view.draw(trial, lanes, before, scenes[at], frame.motion))
+    )
+  }
+
+  closing = lanes_view.draw(trial, lanes, scenes[scenes.size - 1], real, timeline.homecoming)
+  parts.push(drawing.from(timeline.homecoming.start, closing))
+  Html.join(parts)
+}
+
 pub fn draw(trial: Trial, notation: Notation, title: Str) -> Text {
+  timeline = Timeline.of(trial.shuffles.size, trial.study.values.size, trial.extreme_count())
   real_deal = deals.real_deal(trial.study.design)
-  lanes = Lanes.of(trial.study, [real_deal])
+  shown_deals = timeline.frames.map(frame => trial.shuffles[frame.shuffle].deal)
+  lanes = Lanes.of(trial.study, shown_deals + [real_deal])
+  real = Scene.of(trial, lanes, notation, real_deal)
+  scenes = shown_deals.map(deal => Scene.of(trial, lanes, notation, deal))
+  var sources = Map<Size, Point>()
+  for at, frame in timeline.frames { sources[frame.shuffle] = scenes[at].gap_center() }
+
   parts = [
     drawing.line(title, 600.0, 50.0, 32.0, "bold middle"),
     drawing.line(wording.method(trial), 600.0, 78.0, 16.0, "quiet middle"),
     lanes_view.backdrop(trial, lanes),
-    lanes_view.draw(trial, lanes, Scene.of(trial, lanes, notation, real_deal)),
-    pile_view.draw(trial, notation),
-    conclusion(trial, notation),
+    performance(trial, lanes, timeline, real, scenes),
+    drawing.from(timeline.counting.end(), conclusion(trial, notation)),
+    pile_view.draw(trial, notation, timeline, sources),
   ]
   svg: Html = """
     <svg xmlns="http://www.w3.org/2000/svg" viewBox="0 0 {width} {height}" role="img">

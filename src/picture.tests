@@ -2,6 +2,7 @@
 import html { Tag }
 import ./helpers { Sample, tenths, trial_of }
 import ./trial { Tail }
+import ./study
 
 fn svg_of(trial: Trial) -> Text { draw(trial, Notation.of(trial, "s"), "Title") }
 
@@ -65,4 +66,41 @@ test "the real groups are shown with their averages, and only pairs are tied tog
   }
 
   expect tags_of(svg).any(tag => has_class(tag, "tether")) == is_paired
+}
+
+// Returns the number that an element's style gives a variable, without its unit.
+fn variable(tag: Tag, name: Str) -> F64? {
+  setting = try (try tag.get("style")).split(';').first_where(it => it.starts_with("{name}:"))
+  setting[name.size + 1..].trim_suffix("ms").trim_suffix("px").to_float()
+}
+
+type DrawnChip { x: F64, y: F64, start_y: F64 }
+
+fn drawn_scenes(svg: Str) -> List<List<DrawnChip>> {
+  tags = tags_of(svg)
+  var scenes = List<List<DrawnChip>>()
+  for at, tag in tags {
+    if has_class(tag, "scene") { scenes.push([]) }
+    if not has_class(tag, "chip") { continue }
+    (x, y) = (number(tags[at + 1], "x"), number(tags[at + 1], "y"))
+    scenes[scenes.size - 1].push(DrawnChip { x, y, start_y: y + (variable(tag, "--dy") else 0.0) })
+  }
+
+  scenes
+}
+
+test "the chips act out the real shuffles, without jumping or changing their values" {
+  found = trial_of("1 4 6 9 9", "2 3 5 7 9", is_paired: each(true, false))
+  real = deals.real_deal(found.study.design)
+  acted = Timeline.of(found.shuffles.size, 10, 0).frames.map(it => found.shuffles[it.shuffle].deal)
+  scenes = drawn_scenes(svg_of(found))
+  expect scenes.map(chips => chips.map(it => study.Group.all[Int(it.y > lanes.middle)]))
+    == [real] + acted + [real]
+
+  for at in 1..scenes.size {
+    for which, chip in scenes[at] {
+      expect chip.x == scenes[0][which].x
+      expect (chip.start_y - scenes[at - 1][which].y).abs() < 0.03
+    }
+  }
 }

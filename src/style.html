@@ -1,4 +1,6 @@
 <style>
+/* Without animation, these rules draw the final picture. Each animation below only says how
+   something looked before then, and elements give their own times and distances as variables. */
 svg { background: #faf6ee }
 text { font-family: system-ui, "Helvetica Neue", Arial, sans-serif; fill: #1f2937 }
 .paper { fill: #faf6ee }
@@ -24,4 +26,48 @@ text { font-family: system-ui, "Helvetica Neue", Arial, sans-serif; fill: #1f293
 .zone { fill: #d61f69; fill-opacity: .07 }
 .limit { stroke: #d61f69; stroke-width: 2 }
 .mirror { stroke-dasharray: 5 5 }
+
+@media (prefers-reduced-motion: no-preference) {
+  .brief { animation: shown var(--for) var(--at) }
+  .later { animation: hidden 1ms calc(var(--at) - 1ms) backwards }
+
+  .hop { animation: hop calc(var(--span) * .35) var(--start) ease-in-out backwards }
+  .tether { animation: flip calc(var(--span) * .35) var(--start) ease-in-out backwards }
+  .slide, .stretch, .before, .after {
+    animation: calc(var(--span) * .25) calc(var(--start) + var(--span) * .35) ease-in-out backwards
+  }
+  .slide { animation-name: slide }
+  .stretch { animation-name: stretch }
+  .before { animation-name: before }
+  .after { animation-name: after }
+
+  .dot { animation: var(--fall, drop) var(--for) var(--at) ease-in backwards }
+  .followed { --fall: fly; stroke: #374151; stroke-width: 0 }
+}
+
+@keyframes shown { from, to { visibility: visible } }
+@keyframes hidden { from, to { visibility: hidden } }
+@keyframes hop { from { transform: translateY(var(--dy)) } }
+@keyframes flip {
+  from { transform: translateY(var(--dy)) scaleY(var(--scale)) }
+  to { transform: translateY(0) scaleY(1) }
+}
+@keyframes slide { from { transform: translateX(var(--dx)) } }
+@keyframes stretch {
+  from { transform: translateX(var(--old-x)) scaleX(var(--old-width)) }
+  to { transform: translateX(var(--x)) scaleX(var(--width)) }
+}
+@keyframes before { from, 50% { opacity: 1 } 51%, to { opacity: 0 } }
+@keyframes after { from, 50% { opacity: 0 } 51%, to { opacity: 1 } }
+@keyframes drop {
+  from { visibility: hidden; transform: translateY(var(--dy)) }
+}
+@keyframes fly {
+  from {
+    visibility: hidden; stroke-width: 14px; transform: translate(var(--dx), var(--dy));
+    animation-timing-function: ease-in-out
+  }
+  55% { stroke-width: 14px; transform: translate(0, var(--drop)) }
+  90% { stroke-width: 10px }
+}
 </style>
