@@ -1,30 +1,17 @@
 // The whole SVG.
 import markup
+import ./captions
 import ./deals
 import ./drawing { height, width }
-import ./lanes { Lanes }
+import ./lanes { Lanes, middle }
 import ./lanes_view { Scene }
 import ./pile { Point }
-import ./pile_view
+import ./pile_view { Sources }
 import ./timeline { Span, Timeline }
 import ./trial { Trial }
 import ./wording { Notation }
 
 const style: Html = embed "style.html"
-
-fn caption(headline: Str, detail: Str) -> Html {
-  Html.join([
-    drawing.line(headline, 600.0, 470.0, 23.0, "bold middle"),
-    drawing.line(detail, 600.0, 495.0, 16.0, "quiet middle"),
-  ])
-}
-
-fn conclusion(trial: Trial, notation: Notation) -> Html {
-  caption(
-    "{wording.tally(trial)}. {wording.verdict(trial)}",
-    "The red dots are the shuffles with a difference of {wording.criterion(trial, notation)}.",
-  )
-}
 
 // The real groups, then each frame's shuffle, and then the real groups again.
 fn performance(
@@ -56,15 +43,15 @@ pub fn draw(trial: Trial, notation: Notation, title: Str) -> Text {
   lanes = Lanes.of(trial.study, shown_deals + [real_deal])
   real = Scene.of(trial, lanes, notation, real_deal)
   scenes = shown_deals.map(deal => Scene.of(trial, lanes, notation, deal))
-  var sources = Map<Size, Point>()
-  for at, frame in timeline.frames { sources[frame.shuffle] = scenes[at].gap_center() }
+  var sources = Sources { gaps: Map(), real_label: Point { x: real.gap.x, y: middle } }
+  for at, frame in timeline.frames { sources.gaps[frame.shuffle] = scenes[at].gap_center() }
 
   parts = [
     drawing.line(title, 600.0, 50.0, 32.0, "bold middle"),
     drawing.line(wording.method(trial), 600.0, 78.0, 16.0, "quiet middle"),
     lanes_view.backdrop(trial, lanes),
     performance(trial, lanes, timeline, real, scenes),
-    drawing.from(timeline.counting.end(), conclusion(trial, notation)),
+    captions.draw(trial, notation, timeline),
     pile_view.draw(trial, notation, timeline, sources),
   ]
   svg: Html = """

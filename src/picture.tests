@@ -70,8 +70,9 @@ test "the real groups are shown with their averages, and only pairs are tied tog
 
 // Returns the number that an element's style gives a variable, without its unit.
 fn variable(tag: Tag, name: Str) -> F64? {
-  setting = try (try tag.get("style")).split(';').first_where(it => it.starts_with("{name}:"))
-  setting[name.size + 1..].trim_suffix("ms").trim_suffix("px").to_float()
+  setting =
+    try (try tag.get("style")).split(';').first_where(it => it.trim().starts_with("{name}:"))
+  setting.trim()[name.size + 1..].trim_suffix("ms").trim_suffix("px").to_float()
 }
 
 type DrawnChip { x: F64, y: F64, start_y: F64 }
@@ -94,7 +95,7 @@ test "the chips act out the real shuffles, without jumping or changing their val
   real = deals.real_deal(found.study.design)
   acted = Timeline.of(found.shuffles.size, 10, 0).frames.map(it => found.shuffles[it.shuffle].deal)
   scenes = drawn_scenes(svg_of(found))
-  expect scenes.map(chips => chips.map(it => study.Group.all[Int(it.y > lanes.middle)]))
+  expect scenes.map(chips => chips.map(it => study.Group.all[Int(it.y > middle)]))
     == [real] + acted + [real]
 
   for at in 1..scenes.size {
@@ -103,4 +104,22 @@ test "the chips act out the real shuffles, without jumping or changing their val
       expect (chip.start_y - scenes[at - 1][which].y).abs() < 0.03
     }
   }
+}
+
+test "the count on screen is always the number of dots that have lit up" {
+  found = trial_of("1 4 6 9", "2 3 5 8", tail: each(Tail.all))
+  svg = svg_of(found)
+  lit = tags_of(svg)
+    .filter(tag => has_class(tag, "extreme"))
+    .filter_map(it => variable(it, "--lit"))
+  var now = 0.0, last_count = 0
+  for token in html.tokens(svg) {
+    if token is :start(tag) and variable(tag, "--at") is some(at) { now = at }
+    if token is :text(text) and text.strip_prefix("Counting: ") is some(rest) {
+      last_count = rest.cut(' ').0.to_int() else panic("the count comes first")
+      expect lit.count(time => time <= now) == last_count
+    }
+  }
+
+  expect last_count == found.extreme_count()
 }

@@ -20,30 +20,58 @@ fn backdrop(trial: Trial, pile: Pile, notation: Notation) -> Html {
   ])
 }
 
-// A dot that's followed flies in from `source`. The others drop from the top of the card.
-fn dot(center: Point, radius: F64, is_extreme: Bool, fall: Span, source: Point?) -> Html {
-  class = if is_extreme { "dot extreme" } else { "dot" }
-  (x, y, drop) = (px(center.x), px(center.y), px(top - center.y))
-  start = source
-    else return "<circle class='{class}' cx='{x}' cy='{y}' r='{radius}' style='--at:{fall.start}ms;--for:{fall.length}ms;--dy:{drop}px'/>\n"
+// The places in the upper card that things fly from: the gap of each shuffle that it acts out, and
+// the label of the real difference.
+pub data Sources { gaps: Map<Size, Point>, real_label: Point }
 
+// A dot that's followed flies in from `source`, with a halo if it's too small to see well. The
+// others drop from the top of the card. Only an extreme dot has a time to light up.
+fn dot(center: Point, radius: F64, fall: Span, source: Point?, lit: Int?) -> Html {
+  (x, y, drop) = (px(center.x), px(center.y), px(top - center.y))
+  class = if lit is none { "dot" } else { "dot extreme" }
+  light = lit else 0
+  start = source else {
+    return """
+      <circle class='{class}' cx='{x}' cy='{y}' r='{radius}'
+      style='--at:{fall.start}ms;--for:{fall.length}ms;--lit:{light}ms;--dy:{drop}px'/>
+
+      """
+  }
+
+  halo = if radius < 6.0 { px(18.0 - 2.0 * radius) } else { 0.0 }
   """
     <circle class='{class} followed' cx='{x}' cy='{y}' r='{radius}'
-    style='--at:{fall.start}ms;--for:{fall.length}ms;--dx:{px(start.x - x)}px;--dy:{px(start.y - y)}px;--drop:{drop}px'/>
+    style='--at:{fall.start}ms;--for:{fall.length}ms;--lit:{light}ms;--drop:{drop}px;
+    --dx:{px(start.x - x)}px;--dy:{px(start.y - y)}px;--halo:{halo}px'/>
 
     """
 }
 
-fn dots(trial: Trial, pile: Pile, timeline: Timeline, sources: Map<Size, Point>) -> List<Html> {
+// Returns when each extreme shuffle's dot lights up. They're counted from left to right.
+fn lighting_times(trial: Trial, pile: Pile, timeline: Timeline) -> Map<Size, Int> {
+  extremes = List
+    .filled_by(pile.dots.size, at => Size(at))
+    .filter(at => trial.shuffles[at].is_extreme)
+    .sorted_by(at => pile.dots[at].x)
+  var times = Map<Size, Int>()
+  for (span, count) in timeline.counting_steps(extremes.size) {
+    for at in extremes[times.size..count] { times[at] = span.start }
+  }
+
+  times
+}
+
+fn dots(trial: Trial, pile: Pile, timeline: Timeline, sources: Sources) -> List<Html> {
   require pile.dots.size == trial.shuffles.size
   claim result.size == trial.shuffles.size
 
   radius = px(0.46 * pile.diameter)
+  lighting = lighting_times(trial, pile, timeline)
   var drawn = List<Html>()
   for at, center in pile.dots {
     drop = timeline.drops[at]
-    source = if drop.is_followed { sources.get(at) } else { none }
-    drawn.push(dot(center, radius, trial.shuffles[at].is_extreme, drop.fall, source))
+    source = if drop.is_followed { sources.gaps.get(at) } else { none }
+    drawn.push(dot(center, radius, drop.fall, source, lighting.get(at)))
   }
 
   drawn
@@ -75,26 +103,26 @@ fn zones(trial: Trial, pile: Pile) -> Html {
   }
 }
 
-fn real_mark(trial: Trial, pile: Pile, notation: Notation) -> Html {
+// The label comes down from the upper card, and then its line and the shading appear.
+fn real_mark(trial: Trial, pile: Pile, notation: Notation, motion: Span, source: Point) -> Html {
   real = trial.real_difference()
-  x = px(pile.axis.x(real))
-  label = drawing.pill("real difference {notation.difference(real)}", x, top - 11.0, "accent")
-  "<path class='limit' id='real' d='M{x} {top}V{floor}'/>{label}"
+  (x, y) = (px(pile.axis.x(real)), top - 11.0)
+  label = drawing.pill("real difference {notation.difference(real)}", x, y, "accent")
+  mark: Html = """
+    <g style='--start:{motion.start}ms;--span:{motion.length}ms'>
+    <g class='reveal'>{zones(trial, pile)}<path class='limit' d='M{x} {top}V{floor}'/></g>
+    <g class='carry' style='--dx:{px(source.x - x)}px;--dy:{px(source.y - y)}px'>{label}</g></g>
+
+    """
+  drawing.from(motion.start, mark)
 }
 
-// `sources` has where the upper card shows the difference of each shuffle that it acts out.
-pub fn draw(
-  trial: Trial,
-  notation: Notation,
-  timeline: Timeline,
-  sources: Map<Size, Point>,
-) -> Html {
+pub fn draw(trial: Trial, notation: Notation, timeline: Timeline, sources: Sources) -> Html {
   pile = Pile.of(trial)
   Html.join([
     backdrop(trial, pile, notation),
     Html.join(timeline.frames.map(frame => counter(trial, frame))),
-    drawing.from(timeline.marking.start, zones(trial, pile)),
-    drawing.from(timeline.marking.start, real_mark(trial, pile, notation)),
+    real_mark(trial, pile, notation, timeline.marking, sources.real_label),
     Html.join(dots(trial, pile, timeline, sources)),
   ])
 }

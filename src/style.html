@@ -21,13 +21,13 @@ text { font-family: system-ui, "Helvetica Neue", Arial, sans-serif; fill: #1f293
 .average.first { stroke: #1d62d8 }
 .average.second { stroke: #b45d09 }
 .tether { stroke: #6b7280; stroke-opacity: .45; stroke-width: 1.3; vector-effect: non-scaling-stroke }
-.dot { fill: #7d8ba1 }
+.dot { fill: #7d8ba1; stroke-width: 0 }
 .extreme, .accent { fill: #d61f69 }
 .zone { fill: #d61f69; fill-opacity: .07 }
 .limit { stroke: #d61f69; stroke-width: 2 }
 .mirror { stroke-dasharray: 5 5 }
 
-@media (prefers-reduced-motion: no-preference) {
+@media screen {
   .brief { animation: shown var(--for) var(--at) }
   .later { animation: hidden 1ms calc(var(--at) - 1ms) backwards }
 
@@ -41,8 +41,19 @@ text { font-family: system-ui, "Helvetica Neue", Arial, sans-serif; fill: #1f293
   .before { animation-name: before }
   .after { animation-name: after }
 
-  .dot { animation: var(--fall, drop) var(--for) var(--at) ease-in backwards }
-  .followed { --fall: fly; stroke: #374151; stroke-width: 0 }
+  .dot {
+    animation:
+      var(--glow, none) 12s var(--at) linear,
+      var(--fall, drop) var(--for) var(--at) ease-in backwards,
+      var(--light, none) 600ms var(--lit, 0s) ease-out backwards
+  }
+  .followed { --glow: glow; --fall: fly }
+  .extreme { --light: light }
+
+  .carry { animation: carry calc(var(--span) * .5) var(--start) ease-in-out backwards }
+  .reveal {
+    animation: reveal calc(var(--span) * .3) calc(var(--start) + var(--span) * .5) backwards
+  }
 }
 
 @keyframes shown { from, to { visibility: visible } }
@@ -64,10 +75,20 @@ text { font-family: system-ui, "Helvetica Neue", Arial, sans-serif; fill: #1f293
 }
 @keyframes fly {
   from {
-    visibility: hidden; stroke-width: 14px; transform: translate(var(--dx), var(--dy));
+    visibility: hidden; transform: translate(var(--dx), var(--dy));
     animation-timing-function: ease-in-out
   }
-  55% { stroke-width: 14px; transform: translate(0, var(--drop)) }
-  90% { stroke-width: 10px }
+  55% { transform: translate(0, var(--drop)) }
 }
+@keyframes glow {
+  from, 70% { stroke: #37415166; stroke-width: var(--halo) }
+  to { stroke: #37415100; stroke-width: var(--halo) }
+}
+@keyframes light {
+  from { fill: #7d8ba1 }
+  15% { fill: #d61f69; stroke: #d61f6999; stroke-width: 0 }
+  to { stroke: #d61f6900; stroke-width: 16px }
+}
+@keyframes carry { from { transform: translate(var(--dx), var(--dy)) } }
+@keyframes reveal { from { opacity: 0 } }
 </style>

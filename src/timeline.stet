@@ -101,7 +101,7 @@ pub fn Timeline.of(shuffles: Size, measurements: Size, extremes: Size) -> Timeli
   homecoming = Span { start: shuffling.end(), length: 3000 }
   marking = Span { start: homecoming.end() - 600, length: 2400 }
   counting = Span { start: marking.end(), length: min(450 * extremes, 3600) }
-  hurry = starts[min(slow_shuffles, shuffles)]
+  hurry = if shuffles > slow_shuffles { starts[slow_shuffles] } else { shuffling.end() }
   Timeline { frames, drops, shuffling, hurry, homecoming, marking, counting }
 }
 

@@ -1,0 +1,67 @@
+// The two lines between the cards, which say what's going on.
+import markup
+import ./drawing
+import ./timeline { Span, Timeline }
+import ./trial { Trial }
+import ./wording { Notation }
+
+fn caption(headline: Str, detail: Str) -> Html {
+  Html.join([
+    drawing.line(headline, 600.0, 471.0, 23.0, "bold middle"),
+    drawing.line(detail, 600.0, 496.0, 16.0, "quiet middle"),
+  ])
+}
+
+fn opening(is_paired: Bool) -> Html {
+  caption(
+    "These are the real measurements. Could the difference be luck?",
+    if is_paired {
+      "If it's only luck, each pair could just as well have come out the other way around."
+    } else {
+      "If it's only luck, each measurement could just as well have been in the other group."
+    },
+  )
+}
+
+fn slow_shuffles(is_paired: Bool) -> Html {
+  caption(
+    if is_paired {
+      "So let luck swap some of the pairs."
+    } else {
+      "So let luck deal them into new groups."
+    },
+    "Each shuffle makes a difference of its own, and drops one dot to record it.",
+  )
+}
+
+pub fn draw(trial: Trial, notation: Notation, timeline: Timeline) -> Html {
+  is_paired = trial.study.design.is_paired
+  (start, end) = (timeline.shuffling.start, timeline.shuffling.end())
+  var parts = List<Html>()
+  parts.push(drawing.during(Span.between(0, start), opening(is_paired)))
+  parts.push(drawing.during(Span.between(start, timeline.hurry), slow_shuffles(is_paired)))
+  parts.push(
+    drawing.during(
+      Span.between(timeline.hurry, end),
+      caption("Again, and again…", "The pile shows the differences that luck alone can make."),
+    )
+  )
+  parts.push(
+    drawing.during(
+      Span.between(end, timeline.counting.start),
+      caption("Now back to the real groups.", "How often did luck do as much as this?"),
+    )
+  )
+
+  rule =
+    "A shuffle counts if its difference is {wording.criterion(trial, notation)}. Ties count too."
+  for (span, count) in timeline.counting_steps(trial.extreme_count()) {
+    parts.push(
+      drawing.during(span, caption("Counting: {wording.count_so_far(trial, count)}", rule))
+    )
+  }
+
+  conclusion = caption("{wording.tally(trial)}. {wording.verdict(trial)}", rule)
+  parts.push(drawing.from(timeline.counting.end(), conclusion))
+  Html.join(parts)
+}
