@@ -3,7 +3,7 @@ import markup
 import ./drawing
 import ./timeline { Span, Timeline }
 import ./trial { Trial }
-import ./wording { Notation }
+import ./wording
 
 fn caption(headline: Str, detail: Str) -> Html {
   Html.join([
@@ -34,7 +34,7 @@ fn slow_shuffles(is_paired: Bool) -> Html {
   )
 }
 
-pub fn draw(trial: Trial, notation: Notation, timeline: Timeline) -> Html {
+pub fn draw(trial: Trial, timeline: Timeline) -> Html {
   is_paired = trial.study.design.is_paired
   (start, end) = (timeline.shuffling.start, timeline.shuffling.end())
   var parts = List<Html>()
@@ -53,15 +53,14 @@ pub fn draw(trial: Trial, notation: Notation, timeline: Timeline) -> Html {
     )
   )
 
-  rule =
-    "A shuffle counts if its difference is {wording.criterion(trial, notation)}. Ties count too."
+  rule = wording.criterion(trial.tail)
   for (span, count) in timeline.counting_steps(trial.extreme_count()) {
     parts.push(
       drawing.during(span, caption("Counting: {wording.count_so_far(trial, count)}", rule))
     )
   }
 
-  conclusion = caption("{wording.tally(trial)}. {wording.verdict(trial)}", rule)
+  conclusion = caption(wording.conclusion(trial), rule)
   parts.push(drawing.from(timeline.counting.end(), conclusion))
   Html.join(parts)
 }

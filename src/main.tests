@@ -35,8 +35,8 @@ test "the summary gives the averages, the count and a verdict" with scenarios {
       Short: 3 measurements, averaging 2.133 s.
       The real difference is +0.333 s.
       All 20 possible arrangements, once each.
-      4 of 20 shuffles (20.0%) are at least as extreme: 0.333 s or more, either way.
-      It could be luck.
+      A shuffle counts if its difference is at least as big as the real one, either way. Ties count too.
+      4 of 20 shuffles (20.0%) are at least as extreme. It could be luck.
 
       """
   })

@@ -51,7 +51,7 @@ pub fn draw(trial: Trial, notation: Notation, title: Str) -> Text {
     drawing.line(wording.method(trial), 600.0, 78.0, 16.0, "quiet middle"),
     lanes_view.backdrop(trial, lanes),
     performance(trial, lanes, timeline, real, scenes),
-    captions.draw(trial, notation, timeline),
+    captions.draw(trial, timeline),
     pile_view.draw(trial, notation, timeline, sources),
   ]
   svg: Html = """

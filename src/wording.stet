@@ -2,7 +2,7 @@
 import ./deals
 import ./fraction { Fraction }
 import ./study { Group }
-import ./trial { Trial }
+import ./trial { Tail, Trial }
 
 // How averages and differences are written.
 pub data Notation { places: Size, unit: Text }
@@ -11,7 +11,7 @@ pub data Notation { places: Size, unit: Text }
 pub fn Notation.of(trial: Trial, unit: Str) -> Notation {
   (low, high) = trial.study.extent()
   spread = high.minus(low)
-  var places = 0
+  var places = min(trial.study.places, 4)  // A spreadsheet's formula may have written sixteen.
   while places < trial.study.places + 2
       and Fraction.whole(spread.digits(places)).is_below(Fraction.of(200)) {
     places += 1
@@ -66,27 +66,28 @@ pub fn method(trial: Trial) -> Text {
   "{chosen}, from over a trillion possible arrangements"
 }
 
-// Says which shuffles count.
-pub fn criterion(trial: Trial, notation: Notation) -> Text {
-  real = trial.real_difference()
-  match trial.tail {
-    :both => "{notation.amount(real.abs())} or more, either way"
-    :higher => "{notation.difference(real)} or higher"
-    :lower => "{notation.difference(real)} or lower"
+// Says which shuffles count. It gives no number, since a rounded one would draw the line elsewhere.
+pub fn criterion(tail: Tail) -> Text {
+  comparison = match tail {
+    :both => "at least as big as the real one, either way"
+    :higher => "at least as high as the real one"
+    :lower => "at least as low as the real one"
   }
+
+  "A shuffle counts if its difference is {comparison}. Ties count too."
 }
 
 pub fn count_so_far(trial: Trial, counted: Size) -> Text {
   "{counted.with_commas()} of {trial.shuffles.size.with_noun("shuffle", "shuffles")}"
 }
 
-pub fn tally(trial: Trial) -> Text {
+fn tally(trial: Trial) -> Text {
   count = trial.extreme_count()
   share = percentage(count, trial.shuffles.size)
   "{count_so_far(trial, count)} ({share}) {if count == 1 { "is" } else { "are" }} at least as extreme"
 }
 
-pub fn verdict(trial: Trial) -> Str {
+fn verdict(trial: Trial) -> Str {
   // Random shuffles may miss the real arrangement, so it's added. Otherwise a handful of shuffles
   // with no extreme one would pass for strong evidence.
   real = if trial.is_complete { 0 } else { 1 }
@@ -96,6 +97,8 @@ pub fn verdict(trial: Trial) -> Str {
   if extreme * 5 <= all { return "It could be luck." }
   "It could easily be luck."
 }
+
+pub fn conclusion(trial: Trial) -> Text { "{tally(trial)}. {verdict(trial)}" }
 
 pub fn summary(trial: Trial, notation: Notation) -> Text {
   study = trial.study
@@ -108,7 +111,7 @@ pub fn summary(trial: Trial, notation: Notation) -> Text {
 
   lines.push("The real difference is {notation.difference(trial.real_difference())}.")
   lines.push("{method(trial)}.")
-  lines.push("{tally(trial)}: {criterion(trial, notation)}.")
-  lines.push(verdict(trial))
+  lines.push(criterion(trial.tail))
+  lines.push(conclusion(trial))
   lines.join("\n")
 }

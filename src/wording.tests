@@ -16,12 +16,11 @@ fn written_difference(firsts: Str, seconds: Str) -> Text {
 expect written_difference("2.15 2.90", "2.00 2.41") == "+0.320 s"
 expect written_difference("120 340", "200 500") == "−120 s"
 expect written_difference("0 1000.001", "0 1000") == "+0.001 s"
+expect written_difference("2.51 250", "2.25 2.30") == "+123.98 s"
+expect written_difference("1.3333333333333333", "0") == "+1.3333 s"
 expect written_difference("3 3", "3") == "0.00 s"
 
-expect criterion(trial_of("1", "3"), Notation { places: 0, unit: "" }) == "2 or more, either way"
-
-expect criterion(trial_of("1", "3", tail: :lower), Notation { places: 0, unit: "" })
-  == "−2 or lower"
+expect criterion(:higher).contains("as high as") and criterion(:lower).contains("as low as")
 
 expect method(trial_of("1 2 3", "4 5 6", limit: 1))
   == "1 random shuffle, from 20 possible arrangements"
