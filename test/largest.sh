@@ -1,0 +1,23 @@
+#!/bin/sh
+# Runs the built program on far more than a class would give it.
+set -eu
+
+count() { grep -c "class='$1" out.svg; }
+
+# Every arrangement of 17 pairs. With equal differences, only swapping none or all is as extreme.
+awk 'BEGIN { print "A,B"; for (i = 0; i < 17; i++) print i ".5," i }' > pairs.csv
+"$PROGRAM" pairs.csv --paired -n 131072 -o out.svg 2> summary
+grep -q '^2 of 131,072 shuffles' summary
+[ "$(count dot)" = 131072 ]
+[ "$(count 'dot extreme')" = 2 ]
+
+# Ten thousand measurements.
+awk 'BEGIN { print "A,B"; for (i = 0; i < 5000; i++) print (i * 37 % 300) / 100 "," (i * 91 % 300) / 100 }' > many.csv
+"$PROGRAM" many.csv -o out.svg 2> summary
+[ "$(count dot)" = 2000 ]
+tr -d , < summary | grep -q "^$(count 'dot extreme') of 2000 shuffles"
+
+# The most lopsided groups whose arrangements are all tried without being asked.
+awk 'BEGIN { print "A,B"; print "1991,1"; for (i = 2; i <= 2000; i++) if (i != 1991) print "," i }' > one.csv
+"$PROGRAM" one.csv --tail higher -o out.svg 2> summary
+grep -q '^10 of 2,000 shuffles' summary
