@@ -13,3 +13,25 @@
    doesn't, and neither rounding nor the column that its dot lands in has any say.
 5. The pile has one dot for each shuffle, and no dot hides another.
 6. No measurement of ours is dropped or misread. If the file is unclear, we're told where.
+
+## Other rules
+- A file needs exactly two columns, and a first row that names them. A name can't be just a number,
+  since a file with no names would then lose a row.
+- Commas, semicolons, tabs or bars separate cells. Blank rows are skipped, and so are blank cells,
+  except that half a pair is refused.
+- A measurement is a plain decimal of any length, with no unit, exponent or thousands mark. Its
+  decimal mark is a point, or also a comma in a file that's separated by semicolons.
+- The real arrangement is one of "every arrangement". Random shuffles may repeat, and the real one
+  isn't added to their pile or their count.
+- The verdict is "hardly ever" up to 1%, "seldom" up to 5%, "could be luck" up to 20%, and "could
+  easily be luck" above that. For random shuffles it's judged with one extreme shuffle added, so
+  that a handful can't look like strong evidence.
+- A share is only written as 0% or 100% if it's exactly that, and a real difference is only written as
+  zero if it is.
+- Equal differences may stand in a block that's centered on their value, so ties can be on both sides
+  of the real difference's line.
+- Once shuffles come faster than four a second, the upper card only acts out some of them, and fewer
+  for a large study. It always shows the first three and the last.
+- Measurements show their values when there's room, and are otherwise plain dots. They keep the color
+  of their real group.
+- `--out` never overwrites the input file that was named.
