@@ -41,7 +41,8 @@ and 3 if the picture can't be written.
   as extreme.
 - Each shuffle's difference is worked out with no rounding, and it counts exactly when that's at
   least as extreme as the real one, ties included.
-- The pile lays out one dot for each shuffle, and no two dots in a bin get the same place in it.
+- The pile lays out one dot for each shuffle. Turning that into circles that never overlap is only
+  tested.
 
 ## What's only tested
 - Reading the file, choosing between every arrangement and random ones, and that random ones are

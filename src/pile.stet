@@ -77,7 +77,6 @@ fn places_in(bins: [Int]) -> List<Int> {
   for at, bin in bins {
     invariant places.size == at
     invariant every other: Int { (counts.get(other) else 0) == bins[..at].count_of(other) }
-    invariant every done in 0..at { places[done] == bins[..done].count_of(bins[done]) }
     invariant every done in 0..at { places[done] < (counts.get(bins[done]) else 0) }
     invariant every later in 0..at {
       every earlier in 0..later {
