@@ -24,6 +24,24 @@ pub spec fn is_fair(deal: [Group], design: Design) -> Bool {
 
 spec fn has_no_repeats(deals: [Deal]) -> Bool { deals.all_distinct(deal => deal) }
 
+// Pascal's triangle: the last measurement goes to one group or the other.
+spec fn split_count(firsts: Int, seconds: Int) -> Int {
+  decreases firsts + seconds
+  claim result >= 1
+
+  if firsts <= 0 or seconds <= 0 { return 1 }
+  split_count(firsts - 1, seconds) + split_count(firsts, seconds - 1)
+}
+
+// `every_deal` proves that this really is their number, by listing each of them once.
+pub spec fn fair_deal_count(design: Design) -> Int {
+  if design.is_paired {
+    big.power(2, design.first_size)
+  } else {
+    split_count(design.first_size, design.second_size)
+  }
+}
+
 // The groups as they really were.
 pub fn real_deal(design: Design) -> Deal {
   claim is_fair(result, design)
@@ -80,6 +98,7 @@ fn every_split(firsts: Size, seconds: Size) -> List<Deal> {
   }
 
   claim has_no_repeats(result)
+  claim result.size == split_count(firsts, seconds)
 
   if firsts == 0 { return [List.filled(seconds, Group.second)] }
   if seconds == 0 { return [List.filled(firsts, Group.first)] }
@@ -94,6 +113,7 @@ fn every_toss(count: Size) -> List<Deal> {
   }
 
   claim has_no_repeats(result)
+  claim result.size == big.power(2, count)
 
   if count == 0 { return [[]] }
   shorter = every_toss(count - 1)
@@ -107,6 +127,7 @@ fn every_deal(design: Design) -> List<Deal> {
   }
 
   claim has_no_repeats(result)
+  claim result.size == fair_deal_count(design)
 
   if design.is_paired {
     every_toss(design.first_size).map(tosses => with_partners(tosses))
@@ -115,16 +136,42 @@ fn every_deal(design: Design) -> List<Deal> {
   }
 }
 
+proof fn split_count_is_symmetric(firsts: Int, seconds: Int) {
+  decreases firsts + seconds
+  claim split_count(firsts, seconds) == split_count(seconds, firsts)
+
+  if firsts > 0 and seconds > 0 {
+    split_count_is_symmetric(firsts - 1, seconds)
+    split_count_is_symmetric(firsts, seconds - 1)
+  }
+}
+
+// Steps along a row of Pascal's triangle, which is why `arrangements` divides with no remainder.
+proof fn next_in_row(firsts: Int, seconds: Int) {
+  require firsts >= 1, seconds >= 1
+  decreases firsts + seconds
+  claim split_count(firsts, seconds - 1) * firsts == split_count(firsts - 1, seconds) * seconds
+
+  if firsts > 1 { next_in_row(firsts - 1, seconds) }
+  if seconds > 1 { next_in_row(firsts, seconds - 1) }
+}
+
 // The number of fair deals.
 pub fn arrangements(design: Design) -> Integer {
+  claim result.value() == fair_deal_count(design)
+
   if design.is_paired { return Integer.from_int(2).pow(design.first_size) }
 
   var ways = Integer.from_int(1)
-  for chosen in 1..=min(design.first_size, design.second_size) {
+  for chosen in 1..min(design.first_size, design.second_size) + 1 {
+    invariant ways.value() == split_count(chosen - 1, design.size() - chosen + 1)
+
+    proof next_in_row(chosen, design.size() - chosen + 1)
     ways = ways.mul_int(design.size() - chosen + 1).div_rounded(Integer.from_int(chosen), :down)
       else panic("chosen is at least 1")
   }
 
+  proof split_count_is_symmetric(design.first_size, design.second_size)
   ways
 }
 
@@ -135,12 +182,12 @@ pub data Shuffles { deals: List<Deal>, is_complete: Bool }
 // Returns every arrangement if there are at most `limit`, or else `limit` random ones.
 pub fn shuffle(design: Design, limit: ShuffleCount, seed: Int) -> Shuffles {
   claim every deal in result.deals { is_fair(deal, design) }
+  claim result.is_complete == (fair_deal_count(design) <= limit)
+  claim result.deals.size == min(fair_deal_count(design), limit)
   claim if result.is_complete {
     has_no_repeats(result.deals) and every deal: Deal {
       if is_fair(deal, design) { result.deals.has(deal) }
     }
-  } else {
-    result.deals.size == limit
   }
 
   var rng = random.new(seed)

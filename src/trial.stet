@@ -79,6 +79,8 @@ pub fn run(study: Study, tail: Tail, limit: ShuffleCount, seed: Int) -> Trial {
   claim result.shuffles.map(shuffle => shuffle.deal)
     == deals.shuffle(study.design, limit, seed).deals
   claim result.is_complete == deals.shuffle(study.design, limit, seed).is_complete
+  claim result.is_complete == (deals.fair_deal_count(study.design) <= limit)
+  claim result.shuffles.size == min(deals.fair_deal_count(study.design), limit)
 
   // The class is never told that its own result can't happen.
   claim if result.is_complete { result.shuffles.any(shuffle => shuffle.is_extreme) }
