@@ -3,13 +3,28 @@ import big { Integer }
 
 pub data Fraction { top: Integer, bottom: Integer } where bottom.sign() > 0
 
+pub spec fn Fraction.has_parts(self, top: Int, bottom: Int) -> Bool {
+  @top.value() == top and @bottom.value() == bottom
+}
+
+// Whether this is the same number as `first` minus `second`.
+pub spec fn Fraction.is_difference_of(self, first: Fraction, second: Fraction) -> Bool {
+  @top.value() * (first.bottom.value() * second.bottom.value())
+    == (first.top.value() * second.bottom.value() - second.top.value() * first.bottom.value())
+      * @bottom.value()
+}
+
 pub fn Fraction.of(top: Int, bottom: Int = 1) -> Fraction {
   Fraction { top: Integer.from_int(top), bottom: Integer.from_int(bottom) }
 }
 
 pub fn Fraction.whole(top: Integer) -> Fraction { Fraction { top, bottom: Integer.from_int(1) } }
 
-pub fn power_of_ten(exponent: Size) -> Integer { Integer.from_int(10).pow(exponent) }
+pub fn power_of_ten(exponent: Size) -> Integer {
+  claim result.value() == big.power(10, exponent)
+
+  Integer.from_int(10).pow(exponent)
+}
 
 // Returns the number that has these digits, with `places` of them after the point.
 pub fn Fraction.decimal(digits: Integer, places: Size) -> Fraction {
@@ -23,7 +38,11 @@ pub fn Fraction.plus(self, other: Fraction) -> Fraction {
   }
 }
 
-pub fn Fraction.minus(self, other: Fraction) -> Fraction { @plus(other.negated()) }
+pub fn Fraction.minus(self, other: Fraction) -> Fraction {
+  claim result.is_difference_of(self, other)
+
+  @plus(other.negated())
+}
 
 pub fn Fraction.times(self, other: Fraction) -> Fraction {
   Fraction { top: @top.mul(other.top), bottom: @bottom.mul(other.bottom) }

@@ -82,6 +82,15 @@ pub fn run(study: Study, tail: Tail, limit: ShuffleCount, seed: Int) -> Trial {
   claim result.is_complete == (deals.fair_deal_count(study.design) <= limit)
   claim result.shuffles.size == min(deals.fair_deal_count(study.design), limit)
 
+  // The number that the class is told comes from the measurements alone.
+  claim result.extreme_count() == result.shuffles.count(shuffle => {
+    counts(
+      exact_score(study, shuffle.deal),
+      exact_score(study, deals.real_deal(study.design)),
+      tail,
+    )
+  })
+
   // The class is never told that its own result can't happen.
   claim if result.is_complete { result.shuffles.any(shuffle => shuffle.is_extreme) }
 
@@ -99,6 +108,13 @@ pub fn run(study: Study, tail: Tail, limit: ShuffleCount, seed: Int) -> Trial {
 pub fn Trial.extreme_count(self) -> Size { @shuffles.count(shuffle => shuffle.is_extreme) }
 
 pub fn Trial.average(self, deal: [Group], group: Group) -> Fraction {
+  claim if deals.is_fair(deal, @study.design) {
+    result.has_parts(
+      exact_total(@study.values, deal, group),
+      deal.count_of(group) * big.power(10, @study.places),
+    )
+  }
+
   Fraction {
     top: total(@study.values, deal, group),
     bottom: power_of_ten(@study.places).mul_int(@study.design.size_of(group)),
@@ -107,8 +123,23 @@ pub fn Trial.average(self, deal: [Group], group: Group) -> Fraction {
 
 // Turns a score into the difference of averages that it stands for.
 pub fn Trial.difference(self, score: Integer) -> Fraction {
+  claim result.has_parts(
+    score.value(),
+    big.power(10, @study.places) * (@study.design.first_size * @study.design.second_size),
+  )
+
   sizes = Fraction.of(@study.design.first_size).times(Fraction.of(@study.design.second_size))
   Fraction.decimal(score, @study.places).over(sizes)
 }
 
 pub fn Trial.real_difference(self) -> Fraction { @difference(@real_score) }
+
+// Dots are placed and judged by their scores, while the class is shown averages. The two agree.
+pub proof fn score_stands_for_averages(trial: Trial, deal: Deal, score: Integer) {
+  require deals.is_fair(deal, trial.study.design), score.value() == exact_score(trial.study, deal)
+  claim if trial.average(deal, :first) returns first {
+    if trial.average(deal, :second) returns second {
+      trial.difference(score).is_difference_of(first, second)
+    }
+  }
+}
