@@ -3,17 +3,10 @@ import html { Tag }
 import ./helpers { Sample, tenths, trial_of }
 import ./trial { Tail }
 import ./study
-
-fn svg_of(trial: Trial) -> Text { draw(trial, Notation.of(trial, "s"), "Title") }
+import ./viewer { has_class, number, svg_of, variable }
 
 fn tags_of(svg: Str) -> List<Tag> {
   html.tokens(svg).filter_map(token => if token is :start(tag) { some(tag) } else { none })
-}
-
-fn has_class(tag: Tag, class: Str) -> Bool { (tag.get("class") else "").words().has(class) }
-
-fn number(tag: Tag, attribute: Str) -> F64 {
-  tag.get(attribute)?.to_float() else panic("{attribute} is a number")
 }
 
 test "each shuffle has one dot, which is red if it's extreme" (
@@ -66,13 +59,6 @@ test "the real groups are shown with their averages, and only pairs are tied tog
   }
 
   expect tags_of(svg).any(tag => has_class(tag, "tether")) == is_paired
-}
-
-// Returns the number that an element's style gives a variable, without its unit.
-fn variable(tag: Tag, name: Str) -> F64? {
-  setting =
-    try (try tag.get("style")).split(';').first_where(it => it.trim().starts_with("{name}:"))
-  setting.trim()[name.size + 1..].trim_suffix("ms").trim_suffix("px").to_float()
 }
 
 type DrawnChip { x: F64, y: F64, start_y: F64 }

@@ -1,0 +1,132 @@
+// These tests read the upper card of the finished SVG.
+import ./helpers { Sample, tenths, trial_of }
+import ./viewer { Element, is_near, numbers_in, reads_as, view }
+
+// Returns the picture, and the measurements in the order of their chips.
+fn view_of(firsts: [Int], seconds: [Int], is_paired: Bool) -> (Element, List<F64>) {
+  most = if is_paired { min(firsts.size, seconds.size) } else { 5 }
+  (left, right) = (firsts.first_items(most), seconds.first_items(most))
+  found = trial_of(tenths(left), tenths(right), is_paired: is_paired, limit: 4)
+  (view(found), (left + right).map(value => F64(value) / 10.0))
+}
+
+fn chip_centers(scene: Element) -> List<(F64, F64)> {
+  scene.all("chip").map(chip => chip.children[0].center())
+}
+
+// The average of the measurements whose chips are in a lane.
+fn lane_average(lane: Element, scene: Element, values: [F64]) -> F64 {
+  var sum = 0.0, count = 0.0
+  for at, (_, y) in chip_centers(scene) {
+    if lane.spans_y(y) { (sum, count) = (sum + values[at], count + 1.0) }
+  }
+
+  sum / count
+}
+
+// The box and the text that a scene ends with, for an average or, in ink, for the difference.
+fn label(scene: Element, class: Str) -> Element {
+  scene.all("after").first_where(it => it.all(class).size == 1) else panic("{class} has a label")
+}
+
+test "each chip is at its own value, in its real group's color" (
+  firsts: Sample,
+  seconds: Sample,
+  is_paired: Bool,
+) {
+  (svg, values) = view_of(firsts, seconds, is_paired)
+  ruler = svg.ruler(svg.all("card")[0])
+  first_size = if is_paired { values.size / 2 } else { firsts.size }
+  for scene in svg.all("scene") {
+    expect scene.all("chip").size == values.size
+    for at, chip in scene.all("chip") {
+      expect is_near(chip.children[0].center().0, ruler.x(values[at]))
+      expect chip.text.is_empty() or numbers_in(chip.text) == [values[at]]
+      expect viewer.has_class(chip.tag, if at < first_size { "first" } else { "second" })
+    }
+  }
+}
+
+test "each scene shows the averages of its own lanes, and their difference" (
+  firsts: Sample,
+  seconds: Sample,
+  is_paired: Bool,
+) {
+  (svg, values) = view_of(firsts, seconds, is_paired)
+  ruler = svg.ruler(svg.all("card")[0])
+  for scene in svg.all("scene") {
+    var averages = List<F64>()
+    for group in ["first", "second"] {
+      lane = svg.only("lane {group}")
+      average = lane_average(lane, scene, values)
+      line = scene.only("average {group}").path()
+      expect is_near(line[0], ruler.x(average)) and lane.spans_y(line[2])
+      expect reads_as(label(scene, group).text, average)
+      averages.push(average)
+    }
+
+    expect reads_as(label(scene, "ink").text, averages[0] - averages[1])
+    bar = numbers_in(scene.only("stretch").tag.get("transform") else "")
+    expect is_near(bar[0], ruler.x(averages[1])) and is_near(bar[0] + bar[1], ruler.x(averages[0]))
+  }
+}
+
+// Where a sliding line or label ends up.
+fn final_x(slide: Element) -> F64 {
+  if slide.all("average") is [line] { return line.path()[0] }
+  slide.only("after").children[0].center().0
+}
+
+test "the averages slide from where the last scene left them" {
+  (svg, _) = view_of([1, 4, 6, 9], [2, 3, 5, 15], each(true, false))
+  scenes = svg.all("scene")
+  for at, scene in scenes {
+    previous = scenes[max(at - 1, 0)]
+    (slides, earlier) = (scene.all("slide"), previous.all("slide"))
+    expect slides.size == 5  // Two lines, and three labels.
+    for which, slide in slides {
+      expect is_near(final_x(slide) + slide.variable("--dx"), final_x(earlier[which]))
+    }
+
+    expect scene.all("before").map(it => it.text) == previous.all("after").map(it => it.text)
+    (bar, old_bar) = (scene.only("stretch"), previous.only("stretch"))
+    expect bar.variable("--old-x") == old_bar.variable("--x")
+    expect bar.variable("--old-width") == old_bar.variable("--width")
+    expect numbers_in(bar.tag.get("transform") else "")
+      == [bar.variable("--x"), bar.variable("--width"), 1.0]
+
+    for group in ["first", "second"] {
+      expect is_near(
+        label(scene, group).only(group).center().0,
+        scene.only("average {group}").path()[0],
+      )
+    }
+  }
+
+  expect scenes[1].all("slide").all(slide => slide.variable("--dx").abs() > 10.0)
+}
+
+test "a tether joins two partners, before a swap and after it" (firsts: Sample, seconds: Sample) {
+  (svg, values) = view_of(firsts, seconds, true)
+  pairs = values.size / 2
+  scenes = svg.all("scene")
+  for at, scene in scenes {
+    (chips, earlier) = (chip_centers(scene), chip_centers(scenes[max(at - 1, 0)]))
+    expect scene.all("tether").size == pairs
+    for pair, tether in scene.all("tether") {
+      for end, chip in [pair, pairs + pair] {
+        (x, y) = (tether.path()[2 * end], tether.path()[2 * end + 1])
+        expect is_near(x, chips[chip].0) and is_near(y, chips[chip].1)
+        expect is_near(tether.variable("--dy") + tether.variable("--scale") * y, earlier[chip].1)
+      }
+    }
+  }
+}
+
+test "each lane has its group's name and size" {
+  (svg, _) = view_of([1, 2, 3], [4], false)
+  for (group, name) in [("first", "A (3)"), ("second", "B (1)")] {
+    heading = svg.only("bold {group}")
+    expect heading.text == name and svg.only("lane {group}").spans_y(heading.number("y"))
+  }
+}
