@@ -1,0 +1,161 @@
+// These tests read the lower card of the finished SVG.
+import ./helpers { Sample, tenths, trial_of }
+import ./study { Group }
+import ./trial { Tail }
+import ./viewer { Element, has_class, is_near, reads_as, view }
+
+// Works out a deal's difference of averages afresh, in floats.
+fn plain_difference(values: [Int], deal: [Group]) -> F64 {
+  var difference = 0.0
+  for at, group in deal {
+    share = F64(values[at]) / 10.0 / F64(deal.count(other => other == group))
+    difference += if group == :first { share } else { -share }
+  }
+
+  difference
+}
+
+fn lower_ruler(svg: Element) -> viewer.Ruler { svg.ruler(svg.all("card")[1]) }
+
+fn expect_every_circle_in_view(trial: Trial) {
+  svg = view(trial)
+  (card, floor_y) = (svg.all("card")[1], svg.only("floor").path()[1])
+  label_box = svg.only("accent")
+  circles = svg.all("dot")
+    .map(dot => (dot.number("cx"), dot.number("cy"), dot.number("r")))
+    .sorted_by(circle => circle.0)
+  expect circles.size == trial.shuffles.size
+  for at, (x, y, radius) in circles {
+    expect radius > 1.0 and radius == circles[0].2
+    expect radius < x - card.number("x") < card.number("width") - radius
+    expect label_box.number("y") + label_box.number("height") < y - radius and y + radius < floor_y
+    for (other_x, other_y, _) in circles[at + 1..] {
+      if other_x - x >= 2.0 * radius { break }
+      expect (other_x - x).hypot(other_y - y) >= 2.0 * radius
+    }
+  }
+}
+
+test "no circle hides another or leaves the card" (firsts: Sample, seconds: Sample, tail: Tail) {
+  expect_every_circle_in_view(trial_of(tenths(firsts), tenths(seconds), tail: tail, limit: 30))
+}
+
+test "no circle hides another in a crowded pile" {
+  (firsts, seconds) = each(
+    ("1 ".repeat(7), "1 ".repeat(7)),
+    ("1 0 0 1 1 0 1 1 1", "0 0 0 1 0 1 0 0 0"),
+    ("250 2.51 2.62 2.33 2.74 2.15 2.96", "2.17 2.28 2.09 2.40 2.31 2.22 2.03"),
+    ("2.51 2.62 2.33 2.74 2.15 2.96 2.48", "2.17 2.28 2.09 2.40 2.31 2.62 2.03"),
+  )
+  expect_every_circle_in_view(trial_of(firsts, seconds))
+}
+
+test "equal differences stand in a block that's centered on their value" {
+  (firsts, seconds) = ([1, 0, 0, 1, 1, 1], [0, 0, 0, 1, 0])
+  found = trial_of(tenths(firsts), tenths(seconds), tail: each(Tail.all))
+  svg = view(found)
+  (ruler, dots) = (lower_ruler(svg), svg.all("dot"))
+  var blocks = Map<Text, List<F64>>()
+  for at, shuffle in found.shuffles {
+    offset = dots[at].number("cx") - ruler.x(plain_difference(firsts[..] + seconds, shuffle.deal))
+    blocks.get_or_insert("{shuffle.score}", []).push(offset)
+  }
+
+  expect blocks.size == 6
+  for _, offsets in blocks {
+    sorted = offsets.sorted_by(offset => offset)
+    expect sorted[0].abs() <= 75.0
+    if offsets.size >= 30 { expect is_near(sorted[0], -sorted[sorted.size - 1]) }
+  }
+}
+
+test "the real difference is marked at its own value, on its own side of zero" (
+  firsts: Sample,
+  seconds: Sample,
+  tail: Tail,
+) {
+  expect_real_mark(firsts, seconds, tail)
+}
+
+test "a negative difference is marked left of zero" {
+  expect_real_mark([1, 2], [3, 4], each(Tail.all))
+}
+
+fn expect_real_mark(firsts: [Int], seconds: [Int], tail: Tail) {
+  svg = view(trial_of(tenths(firsts), tenths(seconds), tail: tail, limit: 4))
+  real_deal = List.filled(firsts.size, Group.first) + List.filled(seconds.size, Group.second)
+  real = plain_difference(firsts + seconds, real_deal)
+  ruler = lower_ruler(svg)
+
+  solid = svg.all("limit").filter(line => not has_class(line.tag, "mirror"))
+  expect solid.size == 1 and is_near(solid[0].path()[0], ruler.x(real))
+  expect svg.all("mirror").size == Int(tail == :both)
+  expect svg.all("mirror").all(line => is_near(line.path()[0], ruler.x(-real)))
+  expect reads_as(svg.only("carry").text, real)
+  expect is_near(svg.only("accent").center().0, ruler.x(real))
+
+  (low, high) = (svg.only("floor").path()[0], svg.only("floor").path()[2])
+  shaded: List<F64> = match tail {
+    :both => [low, ruler.x(-real.abs()), ruler.x(real.abs()), high]
+    :higher => [ruler.x(real), high]
+    :lower => [low, ruler.x(real)]
+  }
+
+  edges = svg.all("zone").flat_map(it => [it.number("x"), it.number("x") + it.number("width")])
+  expect edges.size == shaded.size
+  for at, edge in edges { expect is_near(edge, shaded[at]) }
+}
+
+test "a slow shuffle's dot flies from the gap between its averages to their difference" {
+  (firsts, seconds) = ([1, 14, 26, 49], [2, 33, 5, 17])
+  found = trial_of(tenths(firsts), tenths(seconds), is_paired: each(true, false))
+  svg = view(found)
+  for at, dot in svg.all("dot").first_items(3) {
+    scene = svg.all("scene")[at + 1]
+    (first, second) = (scene.only("average first").path(), scene.only("average second").path())
+    expect is_near(dot.number("cx") + dot.variable("--dx"), (first[0] + second[0]) / 2.0)
+    expect is_near(dot.number("cy") + dot.variable("--dy"), first[1])
+
+    landing = lower_ruler(svg).x(plain_difference(firsts[..] + seconds, found.shuffles[at].deal))
+    expect (dot.number("cx") - landing).abs() < 2.2 * dot.number("r")
+
+    // The averages have stopped sliding at 60% of the scene, and the dot lands before the next.
+    (start, span) = (scene.variable("--start"), scene.variable("--span"))
+    expect dot.variable("--at") >= start + 0.6 * span
+    expect dot.variable("--at") + dot.variable("--for") <= start + span
+  }
+}
+
+test "the counter names the shuffle that's being acted out" {
+  found = trial_of("1 4 6 9", "2 3 5 8")
+  svg = view(found)
+  (briefs, lane) = (svg.all("brief"), svg.only("lane first"))
+  counters = briefs.filter(brief => brief.text.starts_with("Shuffle "))
+  expect counters.size == svg.all("scene").size - 2
+  expect counters[0].text == "Shuffle 1 of 70" and counters.last()?.text == "Shuffle 70 of 70"
+  for counter in counters {
+    [shown] = briefs.filter(it => it.all("scene").size == 1 and it.tag == counter.tag)
+      else panic("a scene is in view for just as long")
+    number = viewer.numbers_in(counter.text)[0].to_int() else panic("it's a whole number")
+    expect shown.all("chip").map(chip => lane.spans_y(chip.children[0].center().1))
+      == found.shuffles[number - 1].deal.map(group => group == :first)
+  }
+}
+
+test "the dots land, then the real difference is marked, and then the dots are counted" {
+  svg = view(trial_of("1 4 6 9", "2 3 5 8", limit: each(1, 4, 70)))
+  [mark] = svg.all("later").filter(it => it.all("carry").size == 1) else panic("it's marked once")
+  [verdict] = svg.all("later").filter(it => it.text.contains("at least as extreme"))
+    else panic("it concludes once")
+  motion = mark.children[0]
+  expect mark.variable("--at") == motion.variable("--start")
+  for dot in svg.all("dot") {
+    expect dot.variable("--at") + dot.variable("--for") < mark.variable("--at")
+  }
+
+  marked = motion.variable("--start") + motion.variable("--span")
+  expect marked <= verdict.variable("--at")
+  for dot in svg.all("extreme") {
+    expect marked <= dot.variable("--lit") < verdict.variable("--at")
+  }
+}
