@@ -33,7 +33,42 @@ for (let time = 0; time <= 50000; time += 125) {
   check(dots == 70 || red() + inView(".limit").length == 0, "nothing is marked yet at " + time)
 }
 
+// In each slow shuffle, things start where the last scene left them, and travel with no jump.
+const corner = it => {
+  const box = it.getBBox()
+  const point = new DOMPoint(box.x + box.width, box.y).matrixTransform(it.getScreenCTM())
+  return [point.x, point.y]
+}
+const distance = (a, b) => Math.hypot(a[0] - b[0], a[1] - b[1])
+const labels = () => inView(".before, .after").filter(it => getComputedStyle(it).opacity == 1)
+  .map(it => it.textContent).join()
+for (const selector of [".average", ".after rect", ".stretch", ".chip rect"]) {
+  let furthest = 0
+  for (const start of [4500, 8500, 12500]) {
+    const path = []
+    for (let time = start - 25; time < start + 4000; time += 50) {
+      seek(time)
+      path.push(inView(selector).map(corner))
+    }
+
+    path[0].forEach((from, which) => {
+      const trip = distance(from, path.at(-1)[which])
+      const steps = path.slice(1).map((places, at) => distance(places[which], path[at][which]))
+      check(Math.max(...steps) <= trip / 5 + 0.1, selector + " doesn't jump after " + start)
+      furthest = Math.max(furthest, trip)
+    })
+  }
+
+  check(furthest > 10, selector + " moves")
+}
+
+const labelsAt = time => { seek(time); return labels() }
+check(labelsAt(4400) == labelsAt(5500), "the labels keep their numbers until they slide")
+check(labelsAt(7000) == inView(".after").map(it => it.textContent).join(), "the labels then change")
+
+seek(50000)
 const isFinal = () => inView(".dot").length == 70 && red() == $extremes && inView(".limit").length == 2
+  && inView(".dot").every(it => parseFloat(getComputedStyle(it).strokeWidth) == 0)
   && inView(".scene").length == 1 && inView(".brief").length == 0
 check(isFinal(), "it ends on the whole result")
 animations.forEach(each => each.cancel())
