@@ -44,10 +44,13 @@ fn read_numeral(cell: Str, allows_comma: Bool) -> Numeral? {
 
 fn Numeral.scaled_to(self, places: Size) -> Integer { @digits.mul(power_of_ten(places - @places)) }
 
+// Drops the space around a cell, and puts it on one line.
+fn tidy(cell: Str) -> Text { unicode.trim(cell).words().list().join(" ") }
+
 fn read_rows(text: Str, separator: csv.Separator) -> List<Row> {
   var reader = csv.reader(text, separator), rows = List<Row>()
   while reader.next() catch error { fail Problem.bad_csv(error) } {
-    cells = reader.row.map(cell => unicode.trim(cell).words().list().join(" "))
+    cells = reader.row.map(cell => tidy(cell))
     last_filled = cells.find_last_where(cell => not cell.is_empty()) else continue
     if last_filled > 1 { fail Problem.extra_column(reader.line) }
     rows.push(Row { line: reader.line, first: cells[0], second: cells.get(1) else "" })
@@ -65,9 +68,7 @@ fn read_cell(cell: Str, line: Size, allows_comma: Bool) -> Numeral? {
 // A number isn't a name, or a file with no names would quietly lose its first measurements.
 fn is_name(cell: Str) -> Bool { not cell.is_empty() and read_numeral(cell, true) is none }
 
-pub fn read(file: [u8], is_paired: Bool) -> Study {
-  text = file.utf8() else fail Problem.not_text
-  separator = csv.guess_separator(text)
+fn read_separated(text: Str, separator: csv.Separator, is_paired: Bool) -> Study {
   allows_comma = separator == ';'  // Elsewhere, 1,500 could be fifteen hundred.
   rows = read_rows(text, separator)
   names = rows.first() else fail Problem.empty
@@ -91,4 +92,35 @@ pub fn read(file: [u8], is_paired: Bool) -> Study {
     values: numerals.map(numeral => numeral.scaled_to(places)),
     places,
   }
+}
+
+// The comma is last, since it may also be part of a name or a number.
+const separators: List<csv.Separator> = [';', '\t', '|', ',']
+
+fn starts_with_names(text: Str, separator: csv.Separator) -> Bool {
+  var reader = csv.reader(text, separator)
+  while reader.next() catch _ { false } {
+    cells = reader.row.map(cell => tidy(cell)).filter(cell => not cell.is_empty())
+    if not cells.is_empty() { return cells.size == 2 and cells.all(cell => is_name(cell)) }
+  }
+
+  false
+}
+
+// Returns the separator that was probably meant, so that a mistake is reported on the right line.
+fn likeliest_separator(text: Str) -> csv.Separator {
+  separators.first_where(separator => {
+    text.bytes.count(byte => byte == separator) > 1 and starts_with_names(text, separator)
+  }) else csv.guess_separator(text)
+}
+
+pub fn read(file: [u8], is_paired: Bool) -> Study {
+  text = file.utf8() else fail Problem.not_text
+
+  // A wrong separator leaves the right one inside some cell, which then isn't a number.
+  for separator in separators {
+    return read_separated(text, separator, is_paired) catch _ { continue }
+  }
+
+  read_separated(text, likeliest_separator(text), is_paired)
 }

@@ -9,6 +9,14 @@ expect values_of("A;B\n1,5;2,25\n3;4.5\n") == "1.50 3.00 2.25 4.50"
 expect values_of("A\tB\n1.5\t2\n\t3\n") == "1.5 2.0 3.0"
 expect values_of("A,B\n12345.5,2.3333333333333335\n") == "12345.5000000000000000 2.3333333333333335"
 
+// Guessing the separator once had each of these refused, or blamed on the wrong line.
+expect values_of("A;B\n1,5\n2,5;3\n") == "1.5 2.5 3.0"
+expect values_of("Time, long;Time, short\n1,5;2,5\n") == "1.5 2.5"
+expect values_of(" \nA|B\n2|3\n") == "2 3"
+expect read("A;B\n1,5\n2s;3\n", false) fails :not_a_number(3, "2s")
+
+expect read("Long|wide,B\n1,2\n2s,3\n", false) fails :not_a_number(3, "2s")
+
 expect read("\"Long,\n wings\",10 cm\n1,2\n", false).first_name == "Long, wings"
 
 expect read([0xff], false) fails :not_text
@@ -51,6 +59,100 @@ test "every measurement is read exactly, into its own group" (rows: List<(Writte
   expect found.design.first_size == firsts.size
   expect found.values
     == (firsts + seconds).map(it => Integer.from_int(Int(it.digits) * 10.pow(5 - it.places)))
+}
+
+table Separator | text: Str {
+  comma         | ","
+  semicolon     | ";"
+  tab           | "\t"
+  bar           | "|"
+}
+
+type Dress = bare | quoted | padded
+
+// The ways that spreadsheets and people write the same two columns.
+type Layout {
+  separator: Separator,
+  has_decimal_commas: Bool,
+  has_commas_in_names: Bool,
+  has_short_rows: Bool,  // A row with no second measurement has no separator.
+  has_crlf: Bool,
+  has_blank_start: Bool,
+  dress: Dress,
+}
+
+fn Layout.cell(self, text: Str) -> Text {
+  if @dress == :quoted or text.contains(@separator.text) { return "\"{text}\"" }
+  if @dress == :padded { " {text}\u{a0}" } else { text }
+}
+
+fn Layout.numeral(self, written: Written?) -> Text {
+  text = written?.text() else ""
+  if @has_decimal_commas and @separator == :semicolon { text.replace(".", ",") } else { text }
+}
+
+fn Layout.names(self) -> (Text, Text) {
+  if @has_commas_in_names { ("Wings, long", "Short") } else { ("A", "B") }
+}
+
+// The line that a row of measurements is on.
+fn Layout.line_of(self, row: Int) -> Int { row + 2 + Int(@has_blank_start) }
+
+fn Layout.file(self, rows: [(Text, Text)]) -> Text {
+  var file: Text = if @has_blank_start { "\u{feff} \n" } else { "" }
+  for (first, second) in [@names()] + rows {
+    file.add(@cell(first))
+    if not second.is_empty() or not @has_short_rows { file.add("{@separator.text}{@cell(second)}") }
+    file.add(if @has_crlf { "\r\n" } else { "\n" })
+  }
+
+  file
+}
+
+fn Layout.cells(self, rows: [(Written?, Written?)]) -> List<(Text, Text)> {
+  rows.map(((first, second)) => (@numeral(first), @numeral(second)))
+}
+
+fn problem_in(file: Str, is_paired: Bool) -> Problem? {
+  _ = read(file, is_paired) catch problem { return problem }
+  none
+}
+
+const last_row: (Written?, Written?) =
+  (Written { digits: 1, places: 5 }, Written { digits: 2, places: 0 })
+
+test "every layout is read exactly, in pairs or separate groups" (
+  some_rows: List<(Written?, Written?)>,
+  layout: Layout,
+  is_paired: Bool,
+) {
+  rows = some_rows + [last_row]
+  is_half = rows.map(row => (row.0 is none) != (row.1 is none))
+  if is_paired and is_half.find(true) is some(at) {
+    expect problem_in(layout.file(layout.cells(rows)), true) == :no_partner(layout.line_of(at))
+  }
+
+  kept = rows.filter(row => not is_paired or (row.0 is none) == (row.1 is none))
+  (firsts, seconds) = (kept.filter_map(row => row.0), kept.filter_map(row => row.1))
+  expect read(layout.file(layout.cells(kept)), is_paired) == Study {
+    first_name: layout.names().0,
+    second_name: layout.names().1,
+    design: Design { first_size: firsts.size, second_size: seconds.size, is_paired },
+    values: (firsts + seconds).map(it => Integer.from_int(Int(it.digits) * 10.pow(5 - it.places))),
+    places: 5,
+  }
+}
+
+test "a mistake is reported on its own line, in every layout" (
+  rows: List<(Written?, Written?)>,
+  layout: Layout,
+  position: u8,
+  is_first: Bool,
+) {
+  var cells = layout.cells(rows + [last_row])
+  at = Int(position) % cells.size
+  if is_first { cells[at].0 = "2s" } else { cells[at].1 = "2s" }
+  expect problem_in(layout.file(cells), false) == :not_a_number(layout.line_of(at), "2s")
 }
 
 test "a damaged file is read or refused" (position: u8, new_byte: u8?, is_paired: Bool) {
