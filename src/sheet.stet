@@ -1,4 +1,6 @@
 // Reads a study from a spreadsheet's export: two columns, with a group's name at the top of each.
+part sheet_spec
+
 import big { Integer }
 import csv
 import unicode
@@ -35,11 +37,24 @@ type Numeral { digits: Integer, places: Size }
 type Row { line: Size, first: Text, second: Text }
 
 fn read_numeral(cell: Str, allows_comma: Bool) -> Numeral? {
-  (whole, after_mark) = cell.cut(if allows_comma and cell.has(',') { ',' } else { '.' })
+  claim (result is not none) == is_numeral(cell, allows_comma)
+  claim if result is some(numeral) {
+    numeral.digits.value() == digits_of(cell) and numeral.places == places_of(cell)
+  }
+
+  body = cell.strip_prefix("-") else cell.trim_prefix("+")
+  prove body == without_sign(cell)
+  (whole, after_mark) = body.cut(if allows_comma and body.has(',') { ',' } else { '.' })
   decimals = after_mark else ""
-  if not decimals.bytes.all(byte => byte.is_digit()) { return none }
-  digits = try Integer.parse_decimal("{whole}{decimals}", max_digits: cell.size)
-  Numeral { digits, places: decimals.size }
+  digits = "{whole}{decimals}"
+  prove is_numeral(cell, allows_comma)
+    == (digits.size > 0 and every byte in digits.bytes { is_digit(byte) })
+  size = try big.Nat.parse_decimal(digits, max_digits: cell.size)
+  prove body.bytes.filter(byte => is_digit(byte)) == digits.bytes
+  Numeral {
+    digits: Integer.from_sign_and_magnitude(cell.starts_with("-"), size),
+    places: decimals.size,
+  }
 }
 
 fn Numeral.scaled_to(self, places: Size) -> Integer { @digits.mul(power_of_ten(places - @places)) }
