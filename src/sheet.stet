@@ -3,6 +3,7 @@ part sheet_spec
 
 import big { Integer }
 import csv
+import system
 import unicode
 import ./fraction { power_of_ten }
 import ./study { Design, GroupSize, Study }
@@ -60,15 +61,46 @@ fn read_numeral(cell: Str, allows_comma: Bool) -> Numeral? {
 fn Numeral.scaled_to(self, places: Size) -> Integer { @digits.mul(power_of_ten(places - @places)) }
 
 // Drops the space around a cell, and puts it on one line.
-fn tidy(cell: Str) -> Text { unicode.trim(cell).words().list().join(" ") }
+fn tidy(cell: Str) -> Text {
+  claim result == tidied(cell)
+
+  unicode.trim(cell).words().list().join(" ")
+}
+
+// Returns none for a blank row.
+fn read_row(record: [Text], line: Size) -> Row? {
+  spec bytes = record.map(cell => cell.bytes)
+  claim succeeds == has_two_columns([bytes])
+  claim if fails { fails :extra_column(at) and at == line }
+  claim if succeeds {
+    filled_rows([bytes]) == if result is some(row) { contents([row]) } else { [] }
+  }
+
+  cells = record.map(cell => tidy(cell))
+  last_filled = try cells.find_last_where(cell => not cell.is_empty())
+  if last_filled > 1 { fail Problem.extra_column(line) }
+  Row { line, first: cells[0], second: cells.get(1) else "" }
+}
 
 fn read_rows(text: Str, separator: csv.Separator) -> List<Row> {
+  spec records = records_of(text, separator)
+  claim succeeds == (is_csv(text, separator) and has_two_columns(records))
+  claim if succeeds { contents(result) == filled_rows(records) }
+
   var reader = csv.reader(text, separator), rows = List<Row>()
   while reader.next() catch error { fail Problem.bad_csv(error) } {
-    cells = reader.row.map(cell => tidy(cell))
-    last_filled = cells.find_last_where(cell => not cell.is_empty()) else continue
-    if last_filled > 1 { fail Problem.extra_column(reader.line) }
-    rows.push(Row { line: reader.line, first: cells[0], second: cells.get(1) else "" })
+    spec rest = csv.table_of(reader.remaining(), separator)
+
+    invariant reader.separator_byte() == separator
+      and not reader.is_exact()
+      and not reader.has_failed()
+    invariant reader.names.size == 0 and reader.max_cells == system.no_limit
+    invariant is_csv(text, separator)
+      == csv.is_table(reader.remaining(), separator, system.no_limit)
+    invariant has_two_columns(records) == has_two_columns(rest)
+    invariant filled_rows(records) == contents(rows) + filled_rows(rest)
+
+    if read_row(reader.row, reader.line) is some(row) { rows.push(row) }
   }
 
   rows
