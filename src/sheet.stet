@@ -64,6 +64,9 @@ fn Numeral.scaled_to(self, places: Size) -> Integer { @digits.mul(power_of_ten(p
 fn tidy(cell: Str) -> Text {
   claim result == tidied(cell)
 
+  // What has no space in it, as a number doesn't, is left exactly as it was.
+  claim if every byte in cell.bytes { '!' <= byte <= '~' } { result == cell }
+
   unicode.trim(cell).words().list().join(" ")
 }
 
@@ -86,6 +89,9 @@ fn read_rows(text: Str, separator: csv.Separator) -> List<Row> {
   spec records = records_of(text, separator)
   claim succeeds == (is_csv(text, separator) and has_two_columns(records))
   claim if succeeds { contents(result) == filled_rows(records) }
+  claim if succeeds {
+    every row in result { row.first != "" or row.second != "" }
+  }
 
   var reader = csv.reader(text, separator), rows = List<Row>()
   while reader.next() catch error { fail Problem.bad_csv(error) } {
@@ -115,14 +121,28 @@ fn read_cell(cell: Str, line: Size, allows_comma: Bool) -> Numeral? {
 // A number isn't a name, or a file with no names would quietly lose its first measurements.
 fn is_name(cell: Str) -> Bool { not cell.is_empty() and read_numeral(cell, true) is none }
 
-fn read_separated(text: Str, separator: csv.Separator, is_paired: Bool) -> Study {
-  allows_comma = separator == ';'  // Elsewhere, 1,500 could be fifteen hundred.
-  rows = read_rows(text, separator)
+fn study_of(rows: [Row], allows_comma: Bool, is_paired: Bool) -> Study {
+  proved require every row in rows { row.first != "" or row.second != "" }
+  claim succeeds == are_clear(contents(rows), allows_comma, is_paired)
+  claim if succeeds { is_study_of(result, contents(rows), is_paired) }
+  claim if fails problem { is_fault_in(problem, rows, allows_comma) }
+
   names = rows.first() else fail Problem.empty
   if not is_name(names.first) or not is_name(names.second) { fail Problem.no_names(names.line) }
 
   var firsts = List<Numeral>(), seconds = List<Numeral>()
-  for row in rows[1..] {
+  for at, row in rows[1..] {
+    spec done = contents(rows[1..])[..at]
+
+    invariant are_numerals_of(firsts, first_column(done))
+    invariant are_numerals_of(seconds, second_column(done))
+    invariant every cells in done {
+      is_clear_cell(cells.first, allows_comma, is_paired)
+        and is_clear_cell(cells.second, allows_comma, is_paired)
+    }
+
+    invariant not is_paired or (firsts.size == at and seconds.size == at)
+
     if read_cell(row.first, row.line, allows_comma) is some(numeral) { firsts.push(numeral) }
     if read_cell(row.second, row.line, allows_comma) is some(numeral) { seconds.push(numeral) }
     if is_paired and firsts.size != seconds.size { fail Problem.no_partner(row.line) }
@@ -139,6 +159,14 @@ fn read_separated(text: Str, separator: csv.Separator, is_paired: Bool) -> Study
     values: numerals.map(numeral => numeral.scaled_to(places)),
     places,
   }
+}
+
+fn read_separated(text: Str, separator: csv.Separator, is_paired: Bool) -> Study {
+  claim succeeds == is_clear(text, separator, is_paired)
+  claim if succeeds { is_reading(result, text, separator, is_paired) }
+
+  allows_comma = separator == ';'  // Elsewhere, 1,500 could be fifteen hundred.
+  study_of(read_rows(text, separator), allows_comma, is_paired)
 }
 
 // The comma is last, since it may also be part of a name or a number.
@@ -162,6 +190,13 @@ fn likeliest_separator(text: Str) -> csv.Separator {
 }
 
 pub fn read(file: [u8], is_paired: Bool) -> Study {
+  spec allowed = ",;\t|".bytes
+  claim succeeds
+    == (is_utf8(file) and any separator in allowed { is_clear(file, separator, is_paired) })
+  claim if succeeds {
+    any separator in allowed { is_reading(result, file, separator, is_paired) }
+  }
+
   text = file.utf8() else fail Problem.not_text
 
   // A wrong separator leaves the right one inside some cell, which then isn't a number.

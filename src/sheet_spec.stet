@@ -72,3 +72,97 @@ spec fn is_csv(text: [u8], separator: u8) -> Bool {
 spec fn contents(rows: [Row]) -> List<Cells> {
   rows.map(row => Cells { first: row.first.bytes, second: row.second.bytes })
 }
+
+// ## From rows to a study
+
+spec fn has_names(rows: [Cells]) -> Bool {
+  names = rows.first() else return false
+  names.first.size > 0
+    and not is_numeral(names.first, true)
+    and names.second.size > 0
+    and not is_numeral(names.second, true)
+}
+
+spec fn is_clear_cell(cell: [u8], allows_comma: Bool, is_paired: Bool) -> Bool {
+  if cell.size == 0 { not is_paired } else { is_numeral(cell, allows_comma) }
+}
+
+spec fn first_column(rows: [Cells]) -> List<List<u8>> {
+  rows.map(row => row.first).filter(cell => cell.size > 0)
+}
+
+spec fn second_column(rows: [Cells]) -> List<List<u8>> {
+  rows.map(row => row.second).filter(cell => cell.size > 0)
+}
+
+spec fn are_clear(rows: [Cells], allows_comma: Bool, is_paired: Bool) -> Bool {
+  has_names(rows)
+    and first_column(rows[1..]).size > 0
+    and second_column(rows[1..]).size > 0
+    and every row in rows[1..] {
+      is_clear_cell(row.first, allows_comma, is_paired)
+        and is_clear_cell(row.second, allows_comma, is_paired)
+    }
+}
+
+// Whether `value`, in units of the last of so many places, is the number that's in the cell.
+spec fn is_value_of(value: Integer, places: Int, cell: [u8]) -> Bool {
+  places_of(cell) <= places
+    and value.value() == digits_of(cell) * big.power(10, places - places_of(cell))
+}
+
+// The study has each filled cell once, in its own column's group, and nothing else.
+spec fn is_study_of(study: Study, rows: [Cells], is_paired: Bool) -> Bool {
+  if rows.size == 0 { return false }
+  (firsts, seconds) = (first_column(rows[1..]), second_column(rows[1..]))
+  study.first_name == rows[0].first
+    and study.second_name == rows[0].second
+    and study.design.is_paired == is_paired
+    and study.design.first_size == firsts.size
+    and study.design.second_size == seconds.size
+    and (every at, cell in firsts + seconds { is_value_of(study.values[at], study.places, cell) })
+    // Partners come from the same row.
+    and (not is_paired
+      or (firsts == rows[1..].map(row => row.first)
+        and seconds == rows[1..].map(row => row.second)))
+}
+
+spec fn are_numerals_of(numerals: [Numeral], cells: [List<u8>]) -> Bool {
+  numerals.size == cells.size and every at, numeral in numerals {
+    numeral.digits.value() == digits_of(cells[at]) and numeral.places == places_of(cells[at])
+  }
+}
+
+// Whether the row that a problem points to really has that problem.
+spec fn is_fault_in(problem: Problem, rows: [Row], allows_comma: Bool) -> Bool {
+  match problem {
+    :empty => rows.size == 0
+    :no_names(line) => rows.size > 0 and rows[0].line == line and not has_names(contents(rows))
+    :not_a_number(line, cell) => not is_numeral(cell, allows_comma) and any row in rows {
+      row.line == line and (row.first == cell or row.second == cell)
+    }
+    :no_partner(line) => any row in rows {
+      row.line == line and (row.first == "" or row.second == "")
+    }
+    :empty_group(name) => rows.size > 0
+      and ((name == rows[0].first and first_column(contents(rows[1..])).size == 0)
+        or (name == rows[0].second and second_column(contents(rows[1..])).size == 0))
+    :not_text | :bad_csv(_) | :extra_column(_) => false
+  }
+}
+
+// ## The whole file
+
+spec fn is_clear(text: [u8], separator: u8, is_paired: Bool) -> Bool {
+  opaque
+  records = records_of(text, separator)
+  is_csv(text, separator)
+    and has_two_columns(records)
+    and are_clear(filled_rows(records), separator == ';', is_paired)
+}
+
+spec fn is_reading(study: Study, text: [u8], separator: u8, is_paired: Bool) -> Bool {
+  opaque
+  is_clear(text, separator, is_paired)
+    and is_study_of(study, filled_rows(records_of(text, separator)), is_paired)
+}
