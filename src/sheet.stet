@@ -15,6 +15,7 @@ pub type Problem =
   | no_names(line: Size)
   | extra_column(line: Size)
   | not_a_number(line: Size, cell: Text)
+  | unclear_mark(line: Size, cell: Text)
   | no_partner(line: Size)
   | empty_group(name: Text)
 
@@ -26,6 +27,7 @@ pub fn Problem.message(self) -> Text {
     :no_names(line) => "line {line}: the first row has to name both groups in words, as in \"Long wings,Short wings\""
     :extra_column(line) => "line {line}: there are more than two columns"
     :not_a_number(line, cell) => "line {line}: \"{cell}\" isn't a plain number, such as 2.35"
+    :unclear_mark(line, cell) => "line {line}: \"{cell}\" could have a thousands mark, since the file has both points and commas"
     :no_partner(line) => "line {line}: a pair needs a measurement in both columns"
     :empty_group(name) => "\"{name}\" has no measurements"
   }
@@ -113,9 +115,19 @@ fn read_rows(text: Str, separator: csv.Separator) -> List<Row> {
 }
 
 // Returns none for an empty cell.
-fn read_cell(cell: Str, line: Size, allows_comma: Bool) -> Numeral? {
+fn read_cell(cell: Str, line: Size, allows_comma: Bool, has_both_marks: Bool) -> Numeral? {
   if cell.is_empty() { return none }
-  some(read_numeral(cell, allows_comma) else fail Problem.not_a_number(line, cell))
+  numeral = read_numeral(cell, allows_comma) else fail Problem.not_a_number(line, cell)
+
+  // Beside 950,5, the cell 1.200 could be twelve hundred.
+  if has_both_marks and numeral.places == 3 { fail Problem.unclear_mark(line, cell) }
+  numeral
+}
+
+fn uses_mark(rows: [Row], mark: Ascii) -> Bool {
+  claim result == has_mark(contents(rows), mark)
+
+  rows.any(row => row.first.has(mark) or row.second.has(mark))
 }
 
 // A number isn't a name, or a file with no names would quietly lose its first measurements.
@@ -130,6 +142,7 @@ fn study_of(rows: [Row], allows_comma: Bool, is_paired: Bool) -> Study {
   names = rows.first() else fail Problem.empty
   if not is_name(names.first) or not is_name(names.second) { fail Problem.no_names(names.line) }
 
+  has_both_marks = allows_comma and uses_mark(rows[1..], '.') and uses_mark(rows[1..], ',')
   var firsts = List<Numeral>(), seconds = List<Numeral>()
   for at, row in rows[1..] {
     spec done = contents(rows[1..])[..at]
@@ -141,10 +154,17 @@ fn study_of(rows: [Row], allows_comma: Bool, is_paired: Bool) -> Study {
         and is_clear_cell(cells.second, allows_comma, is_paired)
     }
 
+    invariant not has_both_marks or not has_three_places(done)
     invariant not is_paired or (firsts.size == at and seconds.size == at)
 
-    if read_cell(row.first, row.line, allows_comma) is some(numeral) { firsts.push(numeral) }
-    if read_cell(row.second, row.line, allows_comma) is some(numeral) { seconds.push(numeral) }
+    if read_cell(row.first, row.line, allows_comma, has_both_marks) is some(numeral) {
+      firsts.push(numeral)
+    }
+
+    if read_cell(row.second, row.line, allows_comma, has_both_marks) is some(numeral) {
+      seconds.push(numeral)
+    }
+
     if is_paired and firsts.size != seconds.size { fail Problem.no_partner(row.line) }
   }
 

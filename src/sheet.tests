@@ -35,6 +35,12 @@ test "what isn't a plain number is refused" {
   expect read("A,B\n1,2\n3,{cell}\n", false) fails :not_a_number(3, _)
 }
 
+test "a thousands mark isn't taken for a decimal mark, in a file that has both" {
+  expect read("A;B\n950,5;980\n990;1.200\n", false) fails :unclear_mark(3, "1.200")
+  expect read("A;B\n1,200;950.5\n", false) fails :unclear_mark(2, "1,200")
+  expect values_of("A, s;B.\n{each("1.200;2.5", "1,200;2,5")}\n") == "1.200 2.500"
+}
+
 test "gaps in different rows can't pair up the wrong measurements" {
   expect read("A,B\n1,2\n3,\n,4\n", true) fails :no_partner(3)
 }

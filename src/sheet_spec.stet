@@ -95,10 +95,23 @@ spec fn second_column(rows: [Cells]) -> List<List<u8>> {
   rows.map(row => row.second).filter(cell => cell.size > 0)
 }
 
+spec fn has_mark(rows: [Cells], mark: u8) -> Bool {
+  any row in rows { row.first.has(mark) or row.second.has(mark) }
+}
+
+spec fn has_three_places(rows: [Cells]) -> Bool {
+  any row in rows { places_of(row.first) == 3 or places_of(row.second) == 3 }
+}
+
+spec fn may_mark_thousands(rows: [Cells]) -> Bool {
+  has_mark(rows, '.') and has_mark(rows, ',') and has_three_places(rows)
+}
+
 spec fn are_clear(rows: [Cells], allows_comma: Bool, is_paired: Bool) -> Bool {
   has_names(rows)
     and first_column(rows[1..]).size > 0
     and second_column(rows[1..]).size > 0
+    and not (allows_comma and may_mark_thousands(rows[1..]))
     and every row in rows[1..] {
       is_clear_cell(row.first, allows_comma, is_paired)
         and is_clear_cell(row.second, allows_comma, is_paired)
@@ -139,6 +152,9 @@ spec fn is_fault_in(problem: Problem, rows: [Row], allows_comma: Bool) -> Bool {
     :empty => rows.size == 0
     :no_names(line) => rows.size > 0 and rows[0].line == line and not has_names(contents(rows))
     :not_a_number(line, cell) => not is_numeral(cell, allows_comma) and any row in rows {
+      row.line == line and (row.first == cell or row.second == cell)
+    }
+    :unclear_mark(line, cell) => places_of(cell) == 3 and any row in rows {
       row.line == line and (row.first == cell or row.second == cell)
     }
     :no_partner(line) => any row in rows {
