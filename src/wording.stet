@@ -9,6 +9,8 @@ pub data Notation { places: Size, unit: Text }
 
 // Uses enough places to tell the averages apart, and never shows a real difference as zero.
 pub fn Notation.of(trial: Trial, unit: Str) -> Notation {
+  claim if trial.real_difference().digits(result.places).is_zero() { trial.real_score.is_zero() }
+
   (low, high) = trial.study.extent()
   spread = high.minus(low)
   var places = min(trial.study.places, 4)  // A spreadsheet's formula may have written sixteen.

@@ -8,6 +8,19 @@ expect percentage(999, 1000) == "99.9%"
 expect percentage(4999, 5000) == "over 99.9%"
 expect percentage(7, 7) == "100%"
 
+test "a share is rounded to a tenth, and never to 0% or 100%" {
+  whole = each(2, 3, 999, 1000, 1001, 1999, 2000, 2001, 4000)
+  for part in 1..whole {
+    (written, share) = (percentage(part, whole), 100.0 * F64(part) / F64(whole))
+    if written.trim_suffix("%").to_float() is some(rounded) {
+      expect 0.0 < rounded < 100.0 and (rounded - share).abs() < 0.0501
+    } else {
+      expect written == if share < 50.0 { "under 0.1%" } else { "over 99.9%" }
+      expect share < 0.1 or share > 99.9
+    }
+  }
+}
+
 fn written_difference(firsts: Str, seconds: Str) -> Text {
   found = trial_of(firsts, seconds)
   Notation.of(found, "s").difference(found.real_difference())
@@ -19,6 +32,11 @@ expect written_difference("0 1000.001", "0 1000") == "+0.001 s"
 expect written_difference("2.51 250", "2.25 2.30") == "+123.98 s"
 expect written_difference("1.3333333333333333", "0") == "+1.3333 s"
 expect written_difference("3 3", "3") == "0.00 s"
+
+test "a real difference that's too small for the usual places isn't written as zero" {
+  expect written_difference("0 0 1000.001", "0 0 1000") == "+0.0003 s"
+  expect written_difference("0 1000", "0 1000.00000002") == "−0.00000001 s"
+}
 
 expect criterion(:higher).contains("as high as") and criterion(:lower).contains("as low as")
 
@@ -39,4 +57,17 @@ test "a handful of random shuffles isn't strong evidence" {
   found = trial_of("9 ".repeat(10), "0 ".repeat(10), limit: 5)
   expect found.extreme_count() == 0
   expect verdict(found) == "It could be luck."
+}
+
+test "random shuffles are judged with one extreme shuffle added" {
+  (shuffles, expected) = each(
+    (3, "It could easily be luck."),
+    (4, "It could be luck."),
+    (18, "It could be luck."),
+    (19, "Luck alone seldom does this."),
+    (98, "Luck alone seldom does this."),
+    (99, "Luck alone hardly ever does this."),
+  )
+  found = trial_of("9 ".repeat(20), "0 ".repeat(20), limit: shuffles)
+  expect conclusion(found) == "0 of {shuffles} shuffles (0%) are at least as extreme. {expected}"
 }
