@@ -35,6 +35,8 @@ fn would_overwrite_input(options: Options) -> Bool {
 }
 
 fn main() -> u8 {
+  claim before io.save_or_print { would_overwrite_input returned false }
+
   options = cli.read<Options>("luck") catch e { return cli.report(e) }
   file = io.reader_or_stdin(options.file?.path()).read_all() catch e { return report(2, "{e}") }
   if would_overwrite_input(options) catch e { return report(3, "{e}") } {

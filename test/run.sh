@@ -11,3 +11,15 @@ code=0
 "$PROGRAM" missing.csv 2> error || code=$?
 [ "$code" = 2 ]
 grep -q 'no such file or folder' error
+
+# The measurements are safe under any other name too.
+cp in.csv kept.csv
+ln -s in.csv soft.csv
+ln in.csv hard.csv
+for names in 'in.csv -o soft.csv' 'soft.csv -o in.csv' 'in.csv -o hard.csv'; do
+  code=0
+  "$PROGRAM" $names 2> error || code=$?
+  [ "$code" = 2 ]
+  grep -q 'would overwrite the measurements' error
+  cmp in.csv kept.csv
+done
