@@ -130,3 +130,20 @@ test "each lane has its group's name and size" {
     expect heading.text == name and svg.only("lane {group}").spans_y(heading.number("y"))
   }
 }
+
+test "chips keep clear of each other and of the lane's edges, however they're dealt" {
+  // The first is most crowded in its real groups, and the second once it's shuffled.
+  (firsts, seconds) = each(("1 ".repeat(6), "9 ".repeat(6)), ("1 9 ".repeat(4), "1 9 ".repeat(4)))
+  svg = view(trial_of(firsts, seconds, limit: each(2, 30)))
+  lanes = svg.all("lane")
+  for scene in svg.all("scene") {
+    boxes = scene.all("chip").map(chip => chip.children[0])
+    for at, box in boxes {
+      (top, height) = (box.number("y"), box.number("height"))
+      expect lanes.any(lane => lane.spans_y(top) and lane.spans_y(top + height))
+      expect boxes[..at].all(
+        other => other.number("x") != box.number("x") or (other.number("y") - top).abs() >= height
+      )
+    }
+  }
+}

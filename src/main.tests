@@ -42,6 +42,24 @@ test "the summary gives the averages, the count and a verdict" with scenarios {
   })
 }
 
+test "the summary gives each real group its own size and average" with scenarios {
+  with_tool(() => {
+    summary = run_command("--seed {each(1, 2, 3)}", input: "A,B\n1,40\n2,20\n6,\n").stderr
+    expect summary.lines()[..3] == [
+      "A: 3 measurements, averaging 3.0.",
+      "B: 2 measurements, averaging 30.0.",
+      "The real difference is −27.0.",
+    ]
+  })
+}
+
+test "the seed decides the picture" with scenarios {
+  with_tool(() => {
+    expect run_command("in --seed 2").stdout == run_command("in --seed 2").stdout
+    expect run_command("in --seed 2").stdout != run_command("in --seed 3").stdout
+  })
+}
+
 test "the options choose the shuffles, and which of them count" with scenarios {
   with_tool(() => {
     expect run_command("in --paired").stderr.contains("2 of 8 shuffles (25.0%)")

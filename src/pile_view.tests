@@ -107,8 +107,10 @@ fn expect_real_mark(firsts: [Int], seconds: [Int], tail: Tail) {
 }
 
 test "a slow shuffle's dot flies from the gap between its averages to their difference" {
+  // With groups of one size, the middle of the gap is the same in every shuffle.
   (firsts, seconds) = ([1, 14, 26, 49], [2, 33, 5, 17])
-  found = trial_of(tenths(firsts), tenths(seconds), is_paired: each(true, false))
+  (size, is_paired) = each((4, true), (4, false), (2, false))
+  found = trial_of(tenths(firsts), tenths(seconds[..size]), is_paired: is_paired)
   svg = view(found)
   for at, dot in svg.all("dot").first_items(3) {
     scene = svg.all("scene")[at + 1]
@@ -116,7 +118,8 @@ test "a slow shuffle's dot flies from the gap between its averages to their diff
     expect is_near(dot.number("cx") + dot.variable("--dx"), (first[0] + second[0]) / 2.0)
     expect is_near(dot.number("cy") + dot.variable("--dy"), first[1])
 
-    landing = lower_ruler(svg).x(plain_difference(firsts[..] + seconds, found.shuffles[at].deal))
+    landing =
+      lower_ruler(svg).x(plain_difference(firsts[..] + seconds[..size], found.shuffles[at].deal))
     expect (dot.number("cx") - landing).abs() < 2.2 * dot.number("r")
 
     // The averages have stopped sliding at 60% of the scene, and the dot lands before the next.
@@ -124,6 +127,34 @@ test "a slow shuffle's dot flies from the gap between its averages to their diff
     expect dot.variable("--at") >= start + 0.6 * span
     expect dot.variable("--at") + dot.variable("--for") <= start + span
   }
+}
+
+test "every dot comes from above, and sets off after the one before" {
+  dots = view(trial_of("1 4 6 9", "2 3 5 8")).all("dot")
+  expect dots.all(dot => dot.variable("--dy") < 0.0)
+  expect dots.map(dot => dot.variable("--at")).is_sorted()
+}
+
+test "in a class's pile, the red dots start just at the real difference's line" {
+  (high, low) =
+    ("2.51 2.62 2.33 2.74 2.15 2.96 2.48 2.57", "2.17 2.28 2.09 2.40 2.31 2.62 2.03 2.45")
+  (side, tail) = each((1.0, Tail.both), (-1.0, Tail.both), (1.0, Tail.higher), (-1.0, Tail.lower))
+  svg = view(
+    if side > 0.0 { trial_of(high, low, tail: tail) } else { trial_of(low, high, tail: tail) }
+  )
+  (zero, line) = (lower_ruler(svg).zero, svg.only("accent").center().0)
+  for dot in svg.all("dot").filter(it => side * (it.number("cx") - zero) > 0.0) {
+    expect has_class(dot.tag, "extreme") == (side * (dot.number("cx") - line) > -0.03)
+  }
+}
+
+test "the real difference's label comes from the upper card, to an axis that says what it shows" {
+  svg = view(trial_of("1 4 6", "2 3"))
+  home = svg.all("scene").last()?.all("after") else panic("there's a scene")
+  ((x, y), (home_x, home_y)) = (svg.only("accent").center(), home[2].only("ink").center())
+  expect is_near(x + svg.only("carry").variable("--dx"), home_x)
+  expect is_near(y + svg.only("carry").variable("--dy"), home_y)
+  expect svg.children.any(it => it.text == "average of A − average of B (s)")
 }
 
 test "the counter names the shuffle that's being acted out" {

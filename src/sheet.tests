@@ -27,6 +27,7 @@ expect read("\nA\n3\n", false) fails :no_names(2)
 expect read("A,B,C\n1,2,3\n", false) fails :extra_column(1)
 expect read("A,B\n1,5,2,5\n", false) fails :extra_column(2)
 expect read("A\tB\n1,500\t2\n", false) fails :not_a_number(2, "1,500")
+expect read("\"Long\nwings\",B\n\n1,x\n", false) fails :not_a_number(4, "x")
 expect read("A,B\n1,\n", false) fails :empty_group("B")
 expect read("A,B\n", true) fails :empty_group("A")
 

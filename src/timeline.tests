@@ -33,3 +33,5 @@ test "the count rises to the number of extreme dots" (extremes: u8) {
   counts = Timeline.of(255, 20, extremes).counting_steps(extremes).map(step => step.1)
   expect counts.is_sorted() and (counts.last() else 0) == extremes
 }
+
+expect Timeline.of(2000, 2000, 1).frames.size < Timeline.of(2000, 20, 1).frames.size / 2

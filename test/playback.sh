@@ -66,6 +66,14 @@ const labelsAt = time => { seek(time); return labels() }
 check(labelsAt(4400) == labelsAt(5500), "the labels keep their numbers until they slide")
 check(labelsAt(7000) == inView(".after").map(it => it.textContent).join(), "the labels then change")
 
+// The first dot is followed from the upper card, and the last only drops.
+const circles = [...document.querySelectorAll(".dot")]
+for (const dot of [circles[0], circles.at(-1)]) {
+  const start = parseFloat(dot.style.getPropertyValue("--at"))
+  const [early, late] = [start + 50, 50000].map(time => { seek(time); return corner(dot)[1] })
+  check(early < late - 5, "a dot falls after " + start)
+}
+
 seek(50000)
 const isFinal = () => inView(".dot").length == 70 && red() == $extremes && inView(".limit").length == 2
   && inView(".dot").every(it => parseFloat(getComputedStyle(it).strokeWidth) == 0)
