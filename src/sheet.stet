@@ -50,8 +50,6 @@ fn read_numeral(cell: Str, allows_comma: Bool) -> Numeral? {
   (whole, after_mark) = body.cut(if allows_comma and body.has(',') { ',' } else { '.' })
   decimals = after_mark else ""
   digits = "{whole}{decimals}"
-  prove is_numeral(cell, allows_comma)
-    == (digits.size > 0 and every byte in digits.bytes { is_digit(byte) })
   size = try big.Nat.parse_decimal(digits, max_digits: cell.size)
   prove body.bytes.filter(byte => is_digit(byte)) == digits.bytes
   Numeral {

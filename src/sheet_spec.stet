@@ -38,7 +38,7 @@ spec fn places_of(cell: [u8]) -> Int {
 spec fn tidied(cell: [u8]) -> [u8] {
   opaque
   text = cell.utf8() else return cell
-  if text.size > Size.max_items() { return cell }
+  if text.size > Size.max_items() { return cell }  // No real text is this long.
   unicode.trim(text).bytes.word_list().join(" ")
 }
 
