@@ -35,20 +35,42 @@ It exits with 1 for a mistake in the measurements, 2 for a wrong option or a fil
 and 3 if the picture can't be written.
 
 ## What's proved
-- Every shuffle puts each measurement in one group, keeps both groups' sizes, and keeps partners in
-  opposite groups.
-- When it says that it tried every arrangement, it tried each exactly once, and at least one counts
-  as extreme.
-- Each shuffle's difference is worked out with no rounding, and it counts exactly when that's at
-  least as extreme as the real one, ties included.
-- The pile lays out one dot for each shuffle. Turning that into circles that never overlap is only
-  tested.
+Each of these is about a run that finishes. None says that there's enough memory or time for it.
+
+- **Reading.** A file is accepted exactly when it's clear, by the rules in NOTES.md. Then every filled
+  cell under the names becomes one measurement, with exactly the value that's written, in its own
+  column's group, and partners come from the same row. src/sheet_spec.stet spells this out. It takes
+  what a CSV cell is, and how spaces are trimmed, from Stet's libraries.
+- **Shuffling.** Every shuffle puts each measurement in one group, keeps both groups' sizes, and keeps
+  partners in opposite groups.
+- **Every arrangement.** The number of arrangements is worked out correctly. If it's no more than
+  `--shuffles`, each is tried exactly once, and at least one counts as extreme. Otherwise there are
+  exactly `--shuffles` shuffles.
+- **Counting.** The averages and their difference are worked out with no rounding. A shuffle counts
+  exactly when its difference is at least as extreme as the real one, ties included, and the total is
+  the number that count.
+- **Rounding.** Enough decimal places are chosen that a real difference only rounds to zero if it is.
+- **The pile** lays out one dot for each shuffle, and no two dots of a bin get the same place in it.
+- **Saving.** The picture is only written after the check that `--out` isn't the input has passed.
+
+The proofs stop at these numbers and lists. All that turns them into words or a picture is only
+tested.
 
 ## What's only tested
-- Reading the file, choosing between every arrangement and random ones, and that random ones are
-  evenly spread.
+- That the options reach the code above, and that the check on `--out` sees through links.
+- Which mistake is reported, and its line number, with each separator and way of quoting.
+- That random shuffles are evenly spread, and follow the seed.
 - The counts against a plain model, and against Fisher's answers for the tea tasting and for
   Darwin's maize.
-- The words and rounded numbers, where dots and measurements are drawn, and that the SVG has each dot
-  once and in the right color.
-- The timing. The animation has only been played in Chromium.
+- The words, the rounded numbers and the verdict.
+- The finished SVG, read against its own number lines. Each scene shows its own shuffle's averages,
+  which slide from the last ones. Each shuffle has one circle, of the right color and near its
+  difference. The real difference is marked and shaded at its value.
+- That no circles overlap, in piles of up to 131,072. Positions are rounded to a hundredth of a pixel,
+  so in a larger pile neighbors may overlap by that much.
+- The timing, and that things really move. The animation has only been played in Chromium, and that
+  test is skipped where Chromium is missing.
+
+## What's checked as it runs
+Indexes, overflow, and rules such as that a fraction's bottom is positive are checked wherever they
+aren't proved. A check that fails stops the command before it writes a picture.
