@@ -23,3 +23,9 @@ for names in 'in.csv -o soft.csv' 'soft.csv -o in.csv' 'in.csv -o hard.csv'; do
   grep -q 'would overwrite the measurements' error
   cmp in.csv kept.csv
 done
+
+# And when they come from standard input.
+code=0
+"$PROGRAM" -o in.csv < in.csv 2> error || code=$?
+cmp in.csv kept.csv
+[ "$code" = 2 ]
