@@ -1,5 +1,5 @@
 // These tests run the real main on a simulated machine.
-import server/scenarios { CommandResult, read_file, run_command }
+import server/scenarios { CommandResult, read_file, run_command, write_file }
 
 const flights = "Long,Short\n2.5,2.0\n2.7,2.3\n2.2,2.1\n"
 
@@ -80,5 +80,21 @@ test "the picture is printed or saved, but never over the measurements" with sce
     expect run_command("in -o ./in") == refusal(2, "--out would overwrite the measurements")
     expect read_file("in") == flights
     expect run_command("in -o nowhere/out.svg").exit_code == 3
+  })
+}
+
+test "however the measurements arrive, --out replaces any file but theirs" with scenarios {
+  (source, options) = (each("in", "./in", "-", ""), each("", "--paired"))
+  (out, is_spared) = each(("in", true), ("./in", true), ("old.svg", false), ("as-long", false))
+  with_tool(() => {
+    write_file("old.svg", "<svg/>")
+    write_file("as-long", flights.replace("2.1", "2.4"))
+    ran = run_command("{source} {options} -o {out}", input: flights)
+    expect read_file("in") == flights
+    if is_spared {
+      expect ran == refusal(2, "--out would overwrite the measurements")
+    } else {
+      expect ran.exit_code == 0 and read_file(out) == run_command("in {options}").stdout
+    }
   })
 }
