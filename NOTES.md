@@ -37,4 +37,5 @@
   for a large study. It always shows the first three and the last.
 - Measurements show their values when there's room, and are otherwise plain dots. They keep the color
   of their real group.
-- `--out` never overwrites the input file that was named.
+- `--out` never overwrites the input file, or any file that holds just what was read, which covers
+  standard input. It can't know the source of input that a pipe has changed on the way.

@@ -29,9 +29,12 @@ fn report(exit_code: u8, message: Str) -> u8 {
   io.report(exit_code, "luck: {system.unquoted_line(message)}")
 }
 
-fn would_overwrite_input(options: Options) -> Bool {
-  (some(input), some(out)) = (options.file?.path(), options.out?.path()) else return false
-  io.is_same_file(input, out)
+// Standard input has no name, so its file is known by what it holds.
+fn would_overwrite_input(options: Options, input: [u8]) -> Bool {
+  out = options.out?.path() else return false
+  if options.file?.path() is some(named) and io.is_same_file(named, out) { return true }
+  existing = io.stat(out) else return false
+  existing.kind == :file and existing.size == input.size and io.read(out) == input
 }
 
 fn main() -> u8 {
@@ -39,11 +42,11 @@ fn main() -> u8 {
 
   options = cli.read<Options>("luck") catch e { return cli.report(e) }
   file = io.reader_or_stdin(options.file?.path()).read_all() catch e { return report(2, "{e}") }
-  if would_overwrite_input(options) catch e { return report(3, "{e}") } {
+  study = sheet.read(file, options.paired) catch problem { return report(1, problem.message()) }
+  if would_overwrite_input(options, file) catch e { return report(3, "{e}") } {
     return report(2, "--out would overwrite the measurements")
   }
 
-  study = sheet.read(file, options.paired) catch problem { return report(1, problem.message()) }
   outcome = trial.run(study, options.tail, options.shuffles, options.seed)
   notation = Notation.of(outcome, options.unit)
   svg = picture.draw(outcome, notation, options.title)
