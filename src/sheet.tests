@@ -42,6 +42,10 @@ test "a thousands mark isn't taken for a decimal mark, in a file that has both" 
   expect values_of("A, s;B.\n{each("1.200;2.5", "1,200;2,5")}\n") == "1.200 2.500"
 }
 
+test "a thousands mark isn't taken for a decimal mark, in a file of whole numbers" {
+  expect read("A;B\n980;990\n970;1.200\n", false) fails :unclear_mark(3, "1.200")
+}
+
 test "gaps in different rows can't pair up the wrong measurements" {
   expect read("A,B\n1,2\n3,\n,4\n", true) fails :no_partner(3)
 }
