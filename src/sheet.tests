@@ -46,6 +46,34 @@ test "a thousands mark isn't taken for a decimal mark, in a file of whole number
   expect read("A;B\n980;990\n970;1.200\n", false) fails :unclear_mark(3, "1.200")
 }
 
+// Shrinking each by its own power of ten gives numbers of every length.
+type Amount { digits: i32, dropped: Dropped }
+type Dropped = Size where 3 <= it <= 9
+
+test "whole numbers between semicolons are refused, or keep their proportions" (
+  some_amounts: List<Amount>,
+  last_amount: Amount,
+  has_commas: Bool,
+) {
+  wholes = (some_amounts + [last_amount]).map(it => Int(it.digits) / 10.pow(it.dropped))
+  cells = wholes.map(whole => whole.with_commas().replace(",", if has_commas { "," } else { "." }))
+  found = read("A;B\n;{cells[0]}\n{cells.join(";\n")}\n", false) catch _ {
+    expect wholes.any(whole => whole.abs() >= 1000)
+    return
+  }
+
+  // If every number has a mark, they're all read in thousands, which changes no shuffle's rank.
+  expect found.values == (wholes + [wholes[0]]).map(whole => Integer.from_int(whole))
+}
+
+test "three decimals are read where the rest of the file doesn't suggest thousands" {
+  expect values_of("A;B\n0.125;2\n") == "0.125 2.000"
+  expect values_of("A;B\n1000,125;2\n") == "1000.125 2.000"
+  expect values_of("A;B\n1,125;2\n1,5\n") == "1.125 1.500 2.000"
+  expect values_of("A;B\n1,125;2,000\n1,375\n") == "1.125 1.375 2.000"
+  expect values_of("A,B\n1.125,2\n") == "1.125 2.000"
+}
+
 test "gaps in different rows can't pair up the wrong measurements" {
   expect read("A,B\n1,2\n3,\n,4\n", true) fails :no_partner(3)
 }

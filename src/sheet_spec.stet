@@ -103,8 +103,23 @@ spec fn has_three_places(rows: [Cells]) -> Bool {
   any row in rows { places_of(row.first) == 3 or places_of(row.second) == 3 }
 }
 
+spec fn is_whole(cell: [u8]) -> Bool { is_numeral(cell, true) and places_of(cell) == 0 }
+
+// From 1.000 to 999.999, with either sign and either mark.
+spec fn is_like_thousands(cell: [u8]) -> Bool {
+  is_numeral(cell, true) and places_of(cell) == 3 and 1000 <= digits_of(cell).abs() <= 999_999
+}
+
+spec fn may_all_be_whole(rows: [Cells]) -> Bool {
+  (any row in rows { is_whole(row.first) or is_whole(row.second) }) and every row in rows {
+    (row.first.size == 0 or is_whole(row.first) or is_like_thousands(row.first))
+      and (row.second.size == 0 or is_whole(row.second) or is_like_thousands(row.second))
+  }
+}
+
 spec fn may_mark_thousands(rows: [Cells]) -> Bool {
-  has_mark(rows, '.') and has_mark(rows, ',') and has_three_places(rows)
+  has_three_places(rows)
+    and ((has_mark(rows, '.') and has_mark(rows, ',')) or may_all_be_whole(rows))
 }
 
 spec fn are_clear(rows: [Cells], allows_comma: Bool, is_paired: Bool) -> Bool {
