@@ -4,8 +4,10 @@
 - **How few is "few enough"?** Here, no more arrangements than `--shuffles`.
 - **Does "at least as extreme" go one way or both?** Here it's both, by the size of the difference,
   unless `--tail` says otherwise.
-- **Is `1.200` ever twelve hundred?** Here it's 1.2, unless the file also has decimal commas, and then
-  it's refused. So a file that marks its thousands and has no decimals is misread.
+- **Is `1.200` ever twelve hundred?** Between semicolons it's refused if the other numbers suggest so
+  (see below). Otherwise it's 1.2. So it's misread in a file that marks its thousands with a point, if
+  every number has such a mark, or if the separator isn't a semicolon. Refusing it there too would turn
+  away ordinary times such as 2.415.
 
 ## Rules that must always hold
 1. Every shuffle uses each of our measurements once, and leaves both groups the size they were.
@@ -22,8 +24,10 @@
 - Commas, semicolons, tabs or bars separate cells. Blank rows are skipped, and so are blank cells,
   except that half a pair is refused.
 - A measurement is a plain decimal of any length, with no unit, exponent or thousands mark. Its
-  decimal mark is a point, or also a comma in a file that's separated by semicolons. If a file has both
-  marks, a number with exactly three decimals is refused, since its mark could be for thousands.
+  decimal mark is a point, or also a comma in a file that's separated by semicolons. There, a number
+  with exactly three decimals is refused if its mark could be for thousands: if the file has both marks,
+  or if it has a bare whole number and all the others are whole or from 1.000 to 999.999 with three
+  decimals.
 - The real arrangement is one of "every arrangement". Random shuffles may repeat, and the real one
   isn't added to their pile or their count.
 - The verdict is "hardly ever" up to 1%, "seldom" up to 5%, "could be luck" up to 20%, and "could

@@ -27,7 +27,7 @@ pub fn Problem.message(self) -> Text {
     :no_names(line) => "line {line}: the first row has to name both groups in words, as in \"Long wings,Short wings\""
     :extra_column(line) => "line {line}: there are more than two columns"
     :not_a_number(line, cell) => "line {line}: \"{cell}\" isn't a plain number, such as 2.35"
-    :unclear_mark(line, cell) => "line {line}: \"{cell}\" could have a thousands mark, since the file has both points and commas"
+    :unclear_mark(line, cell) => "line {line}: \"{cell}\" could have a thousands mark, so take the mark out if it is one, or else add a 0 at the end"
     :no_partner(line) => "line {line}: a pair needs a measurement in both columns"
     :empty_group(name) => "\"{name}\" has no measurements"
   }
@@ -113,12 +113,10 @@ fn read_rows(text: Str, separator: csv.Separator) -> List<Row> {
 }
 
 // Returns none for an empty cell.
-fn read_cell(cell: Str, line: Size, allows_comma: Bool, has_both_marks: Bool) -> Numeral? {
+fn read_cell(cell: Str, line: Size, allows_comma: Bool, doubts_marks: Bool) -> Numeral? {
   if cell.is_empty() { return none }
   numeral = read_numeral(cell, allows_comma) else fail Problem.not_a_number(line, cell)
-
-  // Beside 950,5, the cell 1.200 could be twelve hundred.
-  if has_both_marks and numeral.places == 3 { fail Problem.unclear_mark(line, cell) }
+  if doubts_marks and numeral.places == 3 { fail Problem.unclear_mark(line, cell) }
   numeral
 }
 
@@ -126,6 +124,30 @@ fn uses_mark(rows: [Row], mark: Ascii) -> Bool {
   claim result == has_mark(contents(rows), mark)
 
   rows.any(row => row.first.has(mark) or row.second.has(mark))
+}
+
+fn reads_as_whole(cell: Str) -> Bool {
+  claim result == is_whole(cell)
+
+  read_numeral(cell, true)?.places == 0
+}
+
+fn could_be_whole(cell: Str) -> Bool {
+  claim result == (cell.size == 0 or is_whole(cell) or is_like_thousands(cell))
+
+  numeral = read_numeral(cell, true) else return cell.is_empty()
+  numeral.places == 0
+    or (numeral.places == 3 and numeral.digits.abs().to_int() is some(1000..=999_999))
+}
+
+// Beside 950,5, or among whole numbers such as 980, the cell 1.200 could be twelve hundred.
+fn suggests_thousands(rows: [Row]) -> Bool {
+  spec cells = contents(rows)
+  claim result == ((has_mark(cells, '.') and has_mark(cells, ',')) or may_all_be_whole(cells))
+
+  if uses_mark(rows, '.') and uses_mark(rows, ',') { return true }
+  rows.any(row => reads_as_whole(row.first) or reads_as_whole(row.second))
+    and rows.all(row => could_be_whole(row.first) and could_be_whole(row.second))
 }
 
 // A number isn't a name, or a file with no names would quietly lose its first measurements.
@@ -140,7 +162,7 @@ fn study_of(rows: [Row], allows_comma: Bool, is_paired: Bool) -> Study {
   names = rows.first() else fail Problem.empty
   if not is_name(names.first) or not is_name(names.second) { fail Problem.no_names(names.line) }
 
-  has_both_marks = allows_comma and uses_mark(rows[1..], '.') and uses_mark(rows[1..], ',')
+  doubts_marks = allows_comma and suggests_thousands(rows[1..])
   var firsts = List<Numeral>(), seconds = List<Numeral>()
   for at, row in rows[1..] {
     spec done = contents(rows[1..])[..at]
@@ -152,14 +174,14 @@ fn study_of(rows: [Row], allows_comma: Bool, is_paired: Bool) -> Study {
         and is_clear_cell(cells.second, allows_comma, is_paired)
     }
 
-    invariant not has_both_marks or not has_three_places(done)
+    invariant not doubts_marks or not has_three_places(done)
     invariant not is_paired or (firsts.size == at and seconds.size == at)
 
-    if read_cell(row.first, row.line, allows_comma, has_both_marks) is some(numeral) {
+    if read_cell(row.first, row.line, allows_comma, doubts_marks) is some(numeral) {
       firsts.push(numeral)
     }
 
-    if read_cell(row.second, row.line, allows_comma, has_both_marks) is some(numeral) {
+    if read_cell(row.second, row.line, allows_comma, doubts_marks) is some(numeral) {
       seconds.push(numeral)
     }
 
