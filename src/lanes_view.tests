@@ -106,6 +106,12 @@ test "the averages slide from where the last scene left them" {
   expect scenes[1].all("slide").all(slide => slide.variable("--dx").abs() > 10.0)
 }
 
+test "the difference's label stays in the picture when the groups are far apart" {
+  (svg, _) = view_of([10, 10, 11, 11], [29, 30, 30, 30], false)
+  slide = svg.all("scene")[1].all("slide")[4]
+  expect slide.only("before").only("ink").number("x") + slide.variable("--dx") > 0.0
+}
+
 test "a tether joins two partners, before a swap and after it" (firsts: Sample, seconds: Sample) {
   (svg, values) = view_of(firsts, seconds, true)
   pairs = values.size / 2
