@@ -112,6 +112,35 @@ test "the difference's label stays in the picture when the groups are far apart"
   expect slide.only("before").only("ink").number("x") + slide.variable("--dx") > 0.0
 }
 
+// Checks that `box` sets off from the middle of `earlier` as `mover` carries it, and is on the
+// card.
+fn expect_start_at(earlier: Element, box: Element, mover: Element, card: Element) {
+  start = box.center().0 + mover.variable("--dx")
+  expect is_near(start, earlier.center().0)
+  expect (start - card.center().0).abs() + earlier.number("width") / 2.0
+    < card.number("width") / 2.0
+}
+
+test "every label sets off from where it was last seen, wherever the averages are" (
+  firsts: Sample,
+  seconds: Sample,
+  unit_size: u8,
+) {
+  svg = view(trial_of(tenths(firsts), tenths(seconds), limit: 4), "s".repeat(unit_size % 20))
+  (card, scenes) = (svg.all("card")[0], svg.all("scene"))
+  for at, scene in scenes {
+    for class in ["first", "second", "ink"] {
+      [slide] =
+        scene.all("slide").filter(it => it.all(class).size == 2) else panic("a label slides")
+      earlier = label(scenes[max(at - 1, 0)], class).only(class)
+      for box in slide.all(class) { expect_start_at(earlier, box, slide, card) }
+    }
+  }
+
+  home = label(scenes[scenes.size - 1], "ink").only("ink")
+  expect_start_at(home, svg.only("accent"), svg.only("carry"), card)
+}
+
 test "a tether joins two partners, before a swap and after it" (firsts: Sample, seconds: Sample) {
   (svg, values) = view_of(firsts, seconds, true)
   pairs = values.size / 2

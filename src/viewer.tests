@@ -5,7 +5,9 @@ import ./picture
 import ./trial { Trial }
 import ./wording { Notation }
 
-pub fn svg_of(trial: Trial) -> Text { picture.draw(trial, Notation.of(trial, "s"), "Title") }
+pub fn svg_of(trial: Trial, unit: Str = "s") -> Text {
+  picture.draw(trial, Notation.of(trial, unit), "Title")
+}
 
 pub fn has_class(tag: Tag, class: Str) -> Bool { (tag.get("class") else "").words().has(class) }
 
@@ -40,9 +42,9 @@ pub fn reads_as(text: Str, value: F64) -> Bool {
 // `text` is all the text inside the element.
 pub data Element { tag: Tag, text: Text = "", children: List<Element> = [] }
 
-pub fn view(trial: Trial) -> Element {
+pub fn view(trial: Trial, unit: Str = "s") -> Element {
   var open = List<Element>()
-  for token in html.tokens(svg_of(trial)) {
+  for token in html.tokens(svg_of(trial, unit)) {
     match token {
       :start(tag) => {
         open.push(Element { tag })
