@@ -43,11 +43,16 @@ fn pill_text_size(text: Str) -> F64 { fitted_size(text, 14.0, 300.0) }
 
 pub fn pill_width(text: Str) -> F64 { text_width(text, pill_text_size(text)) + 18.0 }
 
-// White text in a rounded box. It's centered on `x`, unless that would take it off the card.
-pub fn pill(text: Str, x: F64, y: F64, class: Str) -> Html {
+// Returns the center nearest to `x` that keeps a pill on the card.
+pub fn pill_middle(text: Str, x: F64) -> F64 {
+  half = pill_width(text) / 2.0
+  x.clamp(32.0 + half, width - 32.0 - half)
+}
+
+// White text in a rounded box.
+pub fn pill(text: Str, middle: F64, y: F64, class: Str) -> Html {
   size = pill_text_size(text)
   half = pill_width(text) / 2.0
-  middle = x.clamp(32.0 + half, width - 32.0 - half)
   label = line(text, middle, y + 0.35 * size, size, "white bold middle")
   "<rect class='{class}' x='{px(middle - half)}' y='{y - 11.0}' width='{px(2.0 * half)}' height='22' rx='11'/>{label}"
 }

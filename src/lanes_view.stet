@@ -11,6 +11,8 @@ import ./wording { Notation }
 
 pub data Readout { x: F64, text: Text }
 
+pub fn Readout.label_x(self) -> F64 { drawing.pill_middle(@text, @x) }
+
 // Where everything is for one deal.
 pub data Scene { chips: List<Point>, first: Readout, second: Readout, gap: Readout }
 
@@ -74,13 +76,17 @@ fn tether(before: Scene, after: Scene, one: Size, partner: Size) -> Html {
   "<path class='tether' d='M{px(start.x)} {px(start.y)}L{px(end.x)} {px(end.y)}' style='--dy:{px(shift)}px;--scale:{scale}'/>\n"
 }
 
-fn sliding(before: Readout, after: Readout, content: Html) -> Html {
-  "<g class='slide' style='--dx:{px(before.x - after.x)}px'>{content}</g>\n"
+fn sliding(from_x: F64, to_x: F64, content: Html) -> Html {
+  "<g class='slide' style='--dx:{px(from_x - to_x)}px'>{content}</g>\n"
 }
 
 fn average_line(before: Readout, after: Readout, group: Group) -> Html {
   end = y_at(group, outer_edge - 24.0)
-  sliding(before, after, "<path class='average {group.name}' d='M{px(after.x)} {middle}V{end}'/>")
+  sliding(
+    before.x,
+    after.x,
+    "<path class='average {group.name}' d='M{px(after.x)} {middle}V{end}'/>",
+  )
 }
 
 fn gap_bar(before: Scene, after: Scene) -> Html {
@@ -95,11 +101,12 @@ fn gap_bar(before: Scene, after: Scene) -> Html {
 
 // The text changes halfway through the slide.
 fn readout(before: Readout, after: Readout, y: F64, class: Str) -> Html {
-  old_pill = drawing.pill(before.text, after.x, y, class)
-  new_pill = drawing.pill(after.text, after.x, y, class)
+  x = after.label_x()
+  old_pill = drawing.pill(before.text, x, y, class)
+  new_pill = drawing.pill(after.text, x, y, class)
   sliding(
-    before,
-    after,
+    before.label_x(),
+    x,
     "<g class='before' opacity='0'>{old_pill}</g><g class='after'>{new_pill}</g>",
   )
 }

@@ -43,7 +43,7 @@ pub fn draw(trial: Trial, notation: Notation, title: Str) -> Text {
   lanes = Lanes.of(trial.study, shown_deals + [real_deal])
   real = Scene.of(trial, lanes, notation, real_deal)
   scenes = shown_deals.map(deal => Scene.of(trial, lanes, notation, deal))
-  var sources = Sources { gaps: Map(), real_label: Point { x: real.gap.x, y: middle } }
+  var sources = Sources { gaps: Map(), real_label: Point { x: real.gap.label_x(), y: middle } }
   for at, frame in timeline.frames { sources.gaps[frame.shuffle] = scenes[at].gap_center() }
 
   parts = [

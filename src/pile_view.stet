@@ -107,11 +107,13 @@ fn zones(trial: Trial, pile: Pile) -> Html {
 fn real_mark(trial: Trial, pile: Pile, notation: Notation, motion: Span, source: Point) -> Html {
   real = trial.real_difference()
   (x, y) = (px(pile.axis.x(real)), top - 11.0)
-  label = drawing.pill("real difference {notation.difference(real)}", x, y, "accent")
+  text = "real difference {notation.difference(real)}"
+  label_x = drawing.pill_middle(text, x)
+  label = drawing.pill(text, label_x, y, "accent")
   mark: Html = """
     <g style='--start:{motion.start}ms;--span:{motion.length}ms'>
     <g class='reveal'>{zones(trial, pile)}<path class='limit' d='M{x} {top}V{floor}'/></g>
-    <g class='carry' style='--dx:{px(source.x - x)}px;--dy:{px(source.y - y)}px'>{label}</g></g>
+    <g class='carry' style='--dx:{px(source.x - label_x)}px;--dy:{px(source.y - y)}px'>{label}</g></g>
 
     """
   drawing.from(motion.start, mark)
