@@ -37,3 +37,9 @@ awk 'BEGIN { print "A,B"; print "1991,1"; for (i = 2; i <= 2000; i++) if (i != 1
 "$PROGRAM" one.csv --tail higher -o out.svg 2> summary
 grep -q '^10 of 2,000 shuffles' summary
 no_circles_overlap
+
+# An outlier crowds nearly all the dots into one bin, where they're about a tenth of a pixel wide.
+awk 'BEGIN { print "A,B\n2.5,250\n2.3,\n2.3,"; for (i = 0; i < 400; i++) print "," 2 + i % 37 / 100 }' > crowd.csv
+"$PROGRAM" crowd.csv -n 395000 -o out.svg 2> summary
+[ "$(count dot)" = 395000 ]
+no_circles_overlap
