@@ -1,13 +1,9 @@
 // These tests read the finished SVG, as a viewer would.
-import html { Tag }
+import html
 import ./helpers { Sample, tenths, trial_of }
 import ./trial { Tail }
 import ./study
-import ./viewer { has_class, number, svg_of, variable }
-
-fn tags_of(svg: Str) -> List<Tag> {
-  html.tokens(svg).filter_map(token => if token is :start(tag) { some(tag) } else { none })
-}
+import ./viewer { has_class, number, svg_of, tags_of, variable }
 
 test "each shuffle has one dot, which is red if it's extreme" (
   firsts: Sample,

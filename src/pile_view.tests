@@ -2,7 +2,7 @@
 import ./helpers { Sample, tenths, trial_of }
 import ./study { Group }
 import ./trial { Tail }
-import ./viewer { Element, has_class, is_near, reads_as, view }
+import ./viewer { Element, has_class, is_near, number, reads_as, view }
 
 // Works out a deal's difference of averages afresh, in floats.
 fn plain_difference(values: [Int], deal: [Group]) -> F64 {
@@ -48,6 +48,26 @@ test "no circle hides another in a crowded pile" {
     ("2.51 2.62 2.33 2.74 2.15 2.96 2.48", "2.17 2.28 2.09 2.40 2.31 2.62 2.03"),
   )
   expect_every_circle_in_view(trial_of(firsts, seconds))
+}
+
+test "rounding never makes neighbors overlap, however small they are" (size: u8, offset: u8) {
+  found = trial_of("1 2 3", "4 5 6")
+  diameter = 0.011 + F64(size) * 0.0013
+  centers = List.filled_by(found.shuffles.size, at => {
+    along = F64(offset) * 0.0007 + F64(at) * diameter
+    Point { x: 600.0 + along, y: floor - along }
+  })
+
+  pile = Pile { ..Pile.of(found), diameter, dots: centers }
+  sources = Sources { gaps: Map(), real_label: centers[0] }
+  drawn = dots(found, pile, Timeline.of(centers.size, 6, found.extreme_count()), sources)
+  circles = viewer.tags_of(Html.join(drawn).xml())
+  for at in 1..centers.size {
+    for along in ["cx", "cy"] {
+      gap = (number(circles[at], along) - number(circles[at - 1], along)).abs()
+      expect 0.0 < 2.0 * number(circles[at], "r") < gap + 0.000001
+    }
+  }
 }
 
 test "equal differences stand in a block that's centered on their value" {
@@ -167,9 +187,9 @@ test "the counter names the shuffle that's being acted out" {
   for counter in counters {
     [shown] = briefs.filter(it => it.all("scene").size == 1 and it.tag == counter.tag)
       else panic("a scene is in view for just as long")
-    number = viewer.numbers_in(counter.text)[0].to_int() else panic("it's a whole number")
+    shuffle = viewer.numbers_in(counter.text)[0].to_int() else panic("it's a whole number")
     expect shown.all("chip").map(chip => lane.spans_y(chip.children[0].center().1))
-      == found.shuffles[number - 1].deal.map(group => group == :first)
+      == found.shuffles[shuffle - 1].deal.map(group => group == :first)
   }
 }
 

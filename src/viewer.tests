@@ -9,6 +9,10 @@ pub fn svg_of(trial: Trial, unit: Str = "s") -> Text {
   picture.draw(trial, Notation.of(trial, unit), "Title")
 }
 
+pub fn tags_of(svg: Str) -> List<Tag> {
+  html.tokens(svg).filter_map(token => if token is :start(tag) { some(tag) } else { none })
+}
+
 pub fn has_class(tag: Tag, class: Str) -> Bool { (tag.get("class") else "").words().has(class) }
 
 pub fn number(tag: Tag, attribute: Str) -> F64 {
