@@ -66,8 +66,7 @@ tested.
 - The finished SVG, read against its own number lines. Each scene shows its own shuffle's averages,
   which slide from the last ones. Each shuffle has one circle, of the right color and near its
   difference. The real difference is marked and shaded at its value.
-- That no circles overlap, in piles of up to 131,072. Positions are rounded to a hundredth of a pixel,
-  so in a larger pile neighbors may overlap by that much.
+- That no circles overlap, in piles of up to 395,000, and that rounding can't make smaller ones do so.
 - The timing, and that things really move. The animation has only been played in Chromium, and that
   test is skipped where Chromium is missing.
 

@@ -65,7 +65,9 @@ fn dots(trial: Trial, pile: Pile, timeline: Timeline, sources: Sources) -> List<
   require pile.dots.size == trial.shuffles.size
   claim result.size == trial.shuffles.size
 
-  radius = px(0.46 * pile.diameter)
+  // Centers are rounded to hundredths, which can bring two neighbors this close.
+  closest = (pile.diameter * 100.0).floor() / 100.0
+  radius = min(px(0.46 * pile.diameter), closest / 2.0)
   lighting = lighting_times(trial, pile, timeline)
   var drawn = List<Html>()
   for at, center in pile.dots {
