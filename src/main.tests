@@ -53,6 +53,13 @@ test "the summary gives each real group its own size and average" with scenarios
   })
 }
 
+test "a name or a unit can't send commands to the terminal" with scenarios {
+  with_tool(() => {
+    summary = run_command("--unit s\u{1b}[30m", input: "A,B\u{1b}[8m\n1,2\n").stderr
+    expect summary.lines().size == 6 and not summary.contains("\u{1b}")
+  })
+}
+
 test "the seed decides the picture" with scenarios {
   with_tool(() => {
     expect run_command("in --seed 2").stdout == run_command("in --seed 2").stdout
