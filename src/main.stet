@@ -51,6 +51,9 @@ fn main() -> u8 {
   notation = Notation.of(outcome, options.unit)
   svg = picture.draw(outcome, notation, options.title)
   io.save_or_print(options.out?.path(), add => add(svg)) catch e { return report(3, "{e}") }
-  io.print_error(wording.summary(outcome, notation))
+  for line in wording.summary(outcome, notation).lines() {
+    io.print_error("{system.unquoted_line(line)}")  // A name could hold a terminal's commands.
+  }
+
   0
 }
