@@ -60,6 +60,13 @@ test "a name or a unit can't send commands to the terminal" with scenarios {
   })
 }
 
+test "the first shuffle of three against three moves something" with scenarios {
+  with_tool(() => {
+    first_shuffle = run_command("in").stdout.split_text("class='scene'").list()[2]
+    expect first_shuffle.contains(" hop'")
+  })
+}
+
 test "the seed decides the picture" with scenarios {
   with_tool(() => {
     expect run_command("in --seed 2").stdout == run_command("in --seed 2").stdout
