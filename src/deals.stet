@@ -190,6 +190,9 @@ pub fn shuffle(design: Design, limit: ShuffleCount, seed: Int) -> Shuffles {
     }
   }
 
+  // The animation teaches by its first shuffle, so that one has to move something.
+  claim if result.is_complete { result.deals[0] != real_deal(design) }
+
   var rng = random.new(seed)
   if arrangements(design).to_int() is some(count) and count <= limit {
     // In their own order, the first shuffles would look alike and the pile would grow lopsided.
