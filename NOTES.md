@@ -28,8 +28,8 @@
   with exactly three decimals is refused if its mark could be for thousands: if the file has both marks,
   or if it has a bare whole number and all the others are whole or from 1.000 to 999.999 with three
   decimals.
-- The real arrangement is one of "every arrangement". Random shuffles may repeat, and the real one
-  isn't added to their pile or their count.
+- The real arrangement is one of "every arrangement", but never the first. Random shuffles may repeat,
+  and the real one isn't added to their pile or their count.
 - The verdict is "hardly ever" up to 1%, "seldom" up to 5%, "could be luck" up to 20%, and "could
   easily be luck" above that. For random shuffles it's judged with one extreme shuffle added, so
   that a handful can't look like strong evidence.

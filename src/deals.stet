@@ -198,6 +198,7 @@ pub fn shuffle(design: Design, limit: ShuffleCount, seed: Int) -> Shuffles {
     // In their own order, the first shuffles would look alike and the pile would grow lopsided.
     var deals = every_deal(design)
     rng.shuffle(edit deals)
+    if deals[0] == real_deal(design) { deals.swap(0, deals.size / 2) }
     return Shuffles { deals, is_complete: true }
   }
 
