@@ -61,6 +61,17 @@ test "random deals favor no arrangement" {
   expect counts.all((_, count) => 880 < count < 1120)
 }
 
+test "a random run is spread evenly over the arrangements, from its start to its end" {
+  design = each(separate(7, 7), paired(12))
+  deals = shuffle(design, 2000, 1).deals
+
+  // Of 2,000 draws from about 3,400 or 4,100, about 1,520 or 1,580 differ, give or take 15.
+  expect 1450 < Set.of(deals).size < 1650
+  for half in deals.chunks(1000) {
+    for at in 0..design.size() { expect 430 < half.count(deal => deal[at] == :first) < 570 }
+  }
+}
+
 test "the seed decides the shuffles" {
   design = each(separate(3, 3), separate(9, 9), paired(9))
   expect shuffle(design, 20, 1) == shuffle(design, 20, 1)

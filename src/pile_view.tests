@@ -89,6 +89,23 @@ test "equal differences stand in a block that's centered on their value" {
   }
 }
 
+test "a column of unequal differences stands at their middle" {
+  // Swapping these pairs makes 1,024 evenly spaced differences.
+  (firsts, seconds) = (List.filled_by(10, at => 2.pow(at)), List.filled(10, 0))
+  found = trial_of(tenths(firsts), tenths(seconds), is_paired: true, tail: each(Tail.all))
+  svg = view(found)
+  ruler = lower_ruler(svg)
+  var columns = Map<Text, List<F64>>()
+  for at, dot in svg.all("dot") {
+    offset = dot.number("cx") - ruler.x(plain_difference(firsts + seconds, found.shuffles[at].deal))
+    columns.get_or_insert("{dot.number("cx")}", []).push(offset)
+  }
+
+  // Only the columns at the two ends can be partly filled.
+  expect 20 < columns.size < 200
+  expect columns.count((_, offsets) => not is_near(offsets.sum() / F64(offsets.size), 0.0)) <= 2
+}
+
 test "the real difference is marked at its own value, on its own side of zero" (
   firsts: Sample,
   seconds: Sample,
@@ -146,6 +163,14 @@ test "a slow shuffle's dot flies from the gap between its averages to their diff
     (start, span) = (scene.variable("--start"), scene.variable("--span"))
     expect dot.variable("--at") >= start + 0.6 * span
     expect dot.variable("--at") + dot.variable("--for") <= start + span
+  }
+}
+
+test "a slow shuffle's dot waits for its averages, even if the scene stays in view for longer" {
+  svg = view(trial_of("1 4 6 9", "2 3 5 8", limit: each(1, 3, 6)))
+  for at, dot in svg.all("dot") {
+    scene = svg.all("scene")[at + 1]
+    expect dot.variable("--at") >= scene.variable("--start") + 0.6 * scene.variable("--span")
   }
 }
 
