@@ -68,6 +68,10 @@ pub fn Fraction.rounded(self, rounding: Round) -> Integer {
 
 // Returns the digits that `to_fixed` writes, as a whole number.
 pub fn Fraction.digits(self, places: Size) -> Integer {
+  // No other whole number is nearer.
+  claim 2 * (result.value() * @bottom.value() - @top.value() * big.power(10, places)).abs()
+    <= @bottom.value()
+
   Fraction { top: @top.mul(power_of_ten(places)), bottom: @bottom }.rounded(:half_up)
 }
 

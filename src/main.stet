@@ -38,7 +38,14 @@ fn would_overwrite_input(options: Options, input: [u8]) -> Bool {
 }
 
 fn main() -> u8 {
-  claim before io.save_or_print { would_overwrite_input returned false }
+  // A file is only written after that same file was checked against what was read.
+  claim before io.save_or_print(out, _) {
+    any would_overwrite_input(checked, input) returned false {
+      out == checked.out?.path() and any io.Reader.read_all(_, _) returned read { read == input }
+    }
+  }
+
+  claim never uses files except [files.read, io.save_or_print]
 
   options = cli.read<Options>("luck") catch e { return cli.report(e) }
   file = io.reader_or_stdin(options.file?.path()).read_all() catch e { return report(2, "{e}") }

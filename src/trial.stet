@@ -132,7 +132,14 @@ pub fn Trial.difference(self, score: Integer) -> Fraction {
   Fraction.decimal(score, @study.places).over(sizes)
 }
 
-pub fn Trial.real_difference(self) -> Fraction { @difference(@real_score) }
+pub fn Trial.real_difference(self) -> Fraction {
+  claim result.has_parts(
+    @real_score.value(),
+    big.power(10, @study.places) * (@study.design.first_size * @study.design.second_size),
+  )
+
+  @difference(@real_score)
+}
 
 // Dots are placed and judged by their scores, while the class is shown averages. The two agree.
 pub proof fn score_stands_for_averages(trial: Trial, deal: Deal, score: Integer) {

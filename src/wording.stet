@@ -7,7 +7,7 @@ import ./trial { Tail, Trial }
 // How averages and differences are written.
 pub data Notation { places: Size, unit: Text }
 
-// Uses enough places to tell the averages apart, and never shows a real difference as zero.
+// Uses enough places for the measurements' spread, and never shows a real difference as zero.
 pub fn Notation.of(trial: Trial, unit: Str) -> Notation {
   claim if trial.real_difference().digits(result.places).is_zero() { trial.real_score.is_zero() }
 
