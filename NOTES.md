@@ -8,6 +8,13 @@
   (see below). Otherwise it's 1.2. So it's misread in a file that marks its thousands with a point, if
   every number has such a mark, or if the separator isn't a semicolon. Refusing it there too would turn
   away ordinary times such as 2.415.
+- **May a gray dot stand in the shading?** Here it may, since a bin can lie across the dashed line that
+  mirrors the real difference. With one wild outlier, hundreds do. The colors and the count are still
+  right. The alternatives are to shade only the real difference's side, or to use uneven bins.
+- **Is a first row such as `1.5 s,2 s` or `1e-3,2e-3` a row of names?** Here it is, as `10 cm,5 cm` has
+  to be. So a file with no names loses such a row, if all its other rows are plain. The alternative is
+  to have each name start with a letter.
+- **Should `--shuffles` have a limit?** Here it has none, so a huge one runs until memory is gone.
 
 ## Rules that must always hold
 1. Every shuffle uses each of our measurements once, and leaves both groups the size they were.

@@ -25,7 +25,7 @@ differ in size. The examples are made up.
 | Option | What it does |
 |-|-|
 | `--paired` | Each row is a pair, whose measurements only swap with each other. |
-| `-n`, `--shuffles N` | The most shuffles to make, 2,000 by default. If there are no more arrangements than that, each is tried once. Otherwise the shuffles are random, and the share is an estimate. Many more dots make the animation jerky. |
+| `-n`, `--shuffles N` | The most shuffles to make, 2,000 by default. If there are no more arrangements than that, each is tried once. Otherwise the shuffles are random, and the share is an estimate. Many more dots make the animation jerky. Each shuffle takes about 700 bytes of memory, and up to 2 more for each measurement. |
 | `--tail both\|higher\|lower` | Which differences count. They're the first average minus the second. Choose before you look at the data. |
 | `--seed N` | Gives other shuffles. The same seed always gives the same picture. |
 | `--unit`, `--title` | Label the picture. |
@@ -44,28 +44,31 @@ Each of these is about a run that finishes. None says that there's enough memory
 - **Shuffling.** Every shuffle puts each measurement in one group, keeps both groups' sizes, and keeps
   partners in opposite groups.
 - **Every arrangement.** The number of arrangements is worked out correctly. If it's no more than
-  `--shuffles`, each is tried exactly once, and at least one counts as extreme. Otherwise there are
-  exactly `--shuffles` shuffles.
+  `--shuffles`, each is tried exactly once, and the real one isn't first, and at least one counts as
+  extreme. Otherwise there are exactly `--shuffles` shuffles.
 - **Counting.** The averages and their difference are worked out with no rounding. A shuffle counts
   exactly when its difference is at least as extreme as the real one, ties included, and the total is
   the number that count.
 - **Rounding.** Enough decimal places are chosen that a real difference only rounds to zero if it is.
-- **The pile** lays out one dot for each shuffle, and no two dots of a bin get the same place in it.
-- **Saving.** The picture is only written after the check that `--out` isn't the input has passed.
+- **The pile** has one dot for each shuffle, and no two dots of a bin get the same number in it. Turning
+  those numbers into positions is only tested.
+- **Saving.** The only file that's written is `--out`, and only after it has passed a check against
+  what was read. That this check knows the measurements' file is only tested.
 
 The proofs stop at these numbers and lists. All that turns them into words or a picture is only
 tested.
 
 ## What's only tested
-- That the options reach the code above, and that the check on `--out` sees through links.
+- That the options reach the code above, and that the check on `--out` sees through links and
+  standard input.
 - Which mistake is reported, and its line number, with each separator and way of quoting.
 - That random shuffles are evenly spread, and follow the seed.
 - The counts against a plain model, and against Fisher's answers for the tea tasting and for
   Darwin's maize.
 - The words, the rounded numbers and the verdict.
 - The finished SVG, read against its own number lines. Each scene shows its own shuffle's averages,
-  which slide from the last ones. Each shuffle has one circle, of the right color and near its
-  difference. The real difference is marked and shaded at its value.
+  which slide from the last ones with their labels. Each shuffle has one circle, of the right color and
+  near its difference. The real difference is marked and shaded at its value.
 - That no circles overlap, in piles of up to 395,000, and that rounding can't make smaller ones do so.
 - The timing, and that things really move. The animation has only been played in Chromium, and that
   test is skipped where Chromium is missing.
