@@ -44,7 +44,7 @@ Each of these is about a run that finishes. None says that there's enough memory
 - **Shuffling.** Every shuffle puts each measurement in one group, keeps both groups' sizes, and keeps
   partners in opposite groups.
 - **Every arrangement.** The number of arrangements is worked out correctly. If it's no more than
-  `--shuffles`, each is tried exactly once, and the real one isn't first, and at least one counts as
+  `--shuffles`, each is tried exactly once, the real one isn't first, and at least one counts as
   extreme. Otherwise there are exactly `--shuffles` shuffles.
 - **Counting.** The averages and their difference are worked out with no rounding. A shuffle counts
   exactly when its difference is at least as extreme as the real one, ties included, and the total is
