@@ -143,6 +143,50 @@ fn expect_real_mark(firsts: [Int], seconds: [Int], tail: Tail) {
   for at, edge in edges { expect is_near(edge, shaded[at]) }
 }
 
+// Returns how many dots have their center in the shading, and how many dots there are. Those in it
+// have to be the shuffles that count, and no center may be left in doubt on an edge.
+fn shaded_share(trial: Trial) -> (Int, Int) {
+  tags = viewer.tags_of(viewer.svg_of(trial))
+  zones = tags
+    .filter(tag => has_class(tag, "zone"))
+    .map(tag => (number(tag, "x"), number(tag, "x") + number(tag, "width")))
+  var shaded = List<Bool>()
+  for dot in tags.filter(tag => has_class(tag, "dot")) {
+    x = number(dot, "cx")
+    is_shaded = zones.any(((from, to)) => from <= x <= to)
+    expect is_shaded == trial.shuffles[shaded.size].is_extreme
+    expect is_shaded == has_class(dot, "extreme")
+    expect zones.all(((from, to)) => min((x - from).abs(), (x - to).abs()) > 0.005)
+    shaded.push(is_shaded)
+  }
+
+  (shaded.count(is_shaded => is_shaded), shaded.size)
+}
+
+test "the shading holds just the red dots when a decimal point was forgotten" {
+  found = trial_of("270 2.28 2.64 2.35 2.45 2.97", "2.76 1.86 2.12 2.56 1.90 2.13")
+  expect shaded_share(found) == (70, 924)
+}
+
+test "the shading leaves out a gray block that lies across the dashed line" {
+  expect shaded_share(trial_of("2.4 2.8 2.3 2.5", "2.2 2.4 2.2 2.4 2.4 2.7 2.5")) == (141, 330)
+}
+
+test "the shading holds the whole of a block of ties" {
+  expect shaded_share(trial_of("1 1 1 1 0 1", "1 0 0 0 1 0")) == (224, 924)
+}
+
+test "the shading holds the ties of pairs, in one tail" {
+  (firsts, seconds) = ("2.3 2.1 2.4 2.2 2.6 2.0 2.5 2.3 2.2", "2.4 2.3 2.3 2.4 2.6 2.1 2.4 2.5 2.3")
+  expect shaded_share(trial_of(firsts, seconds, is_paired: true, tail: :lower)) == (38, 512)
+}
+
+test "the gray dots keep their size, outside the shading, when the two lines nearly touch" {
+  found = trial_of("270 2.28 2.64 2.35 2.45 2.47", "270 2.31 2.12 2.56 2.20 2.13")
+  expect shaded_share(found) == (484, 924)
+  expect view(found).all("dot").all(dot => dot.number("r") >= 1.5)
+}
+
 test "a slow shuffle's dot flies from the gap between its averages to their difference" {
   // With groups of one size, the middle of the gap is the same in every shuffle.
   (firsts, seconds) = ([1, 14, 26, 49], [2, 33, 5, 17])
