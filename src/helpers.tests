@@ -1,3 +1,4 @@
+import random
 import ./sheet
 import ./trial { Tail, Trial }
 
@@ -23,3 +24,17 @@ pub type Sample = List<Small> where 1 <= it.size <= 5
 
 // Writes each value as that many tenths, which floats can't hold exactly.
 pub fn tenths(sample: [Int]) -> Text { sample.map(n => (F64(n) / 10.0).to_fixed(1)).join(" ") }
+
+// Draws a study of any kind. It has many ties or hardly any, and up to two wild measurements, which
+// crowd the dots against a line or bring the two lines together.
+pub fn drawn_trial(seed: Int, tail: Tail) -> Trial {
+  var rng = random.new(seed)
+  (is_paired, firsts) = (rng.below(3) == 0, 1 + rng.below(7))
+  seconds = if is_paired { firsts } else { 1 + rng.below(7) }
+  spread = [2, 6, 40, 10_000][rng.below(4)]
+  var values = List<Int>()
+  for _ in 0..firsts + seconds { values.push(rng.below(spread)) }
+  for _ in 0..rng.below(3) { values[rng.below(values.size)] += 100 * spread }
+  limit = [1, 4, 40, 130][rng.below(4)]
+  trial_of(tenths(values[..firsts]), tenths(values[firsts..]), is_paired, tail, limit)
+}

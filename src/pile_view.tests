@@ -1,5 +1,5 @@
 // These tests read the lower card of the finished SVG.
-import ./helpers { Sample, tenths, trial_of }
+import ./helpers { Sample, drawn_trial, tenths, trial_of }
 import ./study { Group }
 import ./trial { Tail }
 import ./viewer { Element, has_class, is_near, number, reads_as, view }
@@ -161,6 +161,13 @@ fn shaded_share(trial: Trial) -> (Int, Int) {
   }
 
   (shaded.count(is_shaded => is_shaded), shaded.size)
+}
+
+test "in any study, the dots in the shading are the shuffles that count" (seed: Int) {
+  for tail in Tail.all {
+    found = drawn_trial(seed, tail)
+    expect shaded_share(found) == (found.extreme_count(), found.shuffles.size)
+  }
 }
 
 test "the shading holds just the red dots when a decimal point was forgotten" {
