@@ -8,9 +8,6 @@
   (see below). Otherwise it's 1.2. So it's misread in a file that marks its thousands with a point, if
   every number has such a mark, or if the separator isn't a semicolon. Refusing it there too would turn
   away ordinary times such as 2.415.
-- **May a gray dot stand in the shading?** Here it may, since a bin can lie across the dashed line that
-  mirrors the real difference. With one wild outlier, hundreds do. The colors and the count are still
-  right. The alternatives are to shade only the real difference's side, or to use uneven bins.
 - **Is a first row such as `1.5 s,2 s` or `1e-3,2e-3` a row of names?** Here it is, as `10 cm,5 cm` has
   to be. So a file with no names loses such a row, if all its other rows are plain. The alternative is
   to have each name start with a letter.
@@ -24,6 +21,7 @@
    doesn't, and neither rounding nor the column that its dot lands in has any say.
 5. The pile has one dot for each shuffle, and no dot hides another.
 6. No measurement of ours is dropped or misread. If the file is unclear, we're told where.
+7. In the finished picture, a dot's center is in the shading exactly when its shuffle counts.
 
 ## Other rules
 - A file needs exactly two columns, and a first row that names them. A name can't be just a number,
@@ -42,8 +40,12 @@
   that a handful can't look like strong evidence.
 - A share is only written as 0% or 100% if it's exactly that, and a real difference is only written as
   zero if it is.
-- Equal differences may stand in a block that's centered on their value, so ties can be on both sides
-  of the real difference's line.
+- Equal differences may stand in a block that's centered on their value, up to 150 pixels wide.
+- The real difference's line and its dashed mirror are at their exact values. The shading starts at
+  them, unless a dot's center would be on its edge or on the wrong side. Then the edge moves just far
+  enough to go around those dots, such as a block of ties.
+- Red and gray dots never share a column. Where they would, at the dashed line, the red ones move one
+  bin outward (at most 24 pixels), with any that are in their way. No dot shrinks to make room.
 - Once shuffles come faster than four a second, the upper card only acts out some of them, and fewer
   for a large study. It always shows the first three and the last.
 - Measurements show their values when there's room, and are otherwise plain dots. They keep the color

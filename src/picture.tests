@@ -18,13 +18,13 @@ test "each shuffle has one dot, which is red if it's extreme" (
   expect not svg.contains("NaN")
 }
 
-test "a tie and a near miss share a column, and only the tie is red" {
-  // A column always starts at the real difference, so this can only happen at its mirror image.
+test "a tie and a near miss stand side by side, and only the tie is red" {
+  // A bin always starts at the real difference, so they only fall in one at its mirror image.
   found = trial_of("1", "0.999999 -0.999999 -1")
   dots = tags_of(svg_of(found)).filter(tag => has_class(tag, "dot") and number(tag, "cx") < 600.0)
-  expect dots.size == 2
-  expect number(dots[0], "cx") == number(dots[1], "cx")
-  expect dots.count(dot => has_class(dot, "extreme")) == 1
+  [tie, miss] = dots.sorted_by(dot => number(dot, "cx")) else panic("two dots are on the left")
+  expect 0.0 < number(miss, "cx") - number(tie, "cx") < 24.03
+  expect has_class(tie, "extreme") and not has_class(miss, "extreme")
 }
 
 test "the shading covers the red dots that are beyond the real difference, and no gray ones" {
@@ -33,7 +33,7 @@ test "the shading covers the red dots that are beyond the real difference, and n
   zones = tags.filter(tag => has_class(tag, "zone"))
   for dot in tags.filter(tag => has_class(tag, "dot")) {
     x = number(dot, "cx")
-    is_shaded = zones.any(zone => -12.0 < x - number(zone, "x") < number(zone, "width") + 12.0)
+    is_shaded = zones.any(zone => 0.0 < x - number(zone, "x") < number(zone, "width"))
     expect is_shaded == has_class(dot, "extreme")
   }
 }

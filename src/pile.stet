@@ -2,7 +2,7 @@
 import big { Integer }
 import ./axis { Axis }
 import ./fraction { Fraction }
-import ./trial { Trial }
+import ./trial { Shuffle, Trial }
 
 pub const floor = 824.0
 pub const height = 262.0
@@ -13,6 +13,9 @@ const max_diameter = 22.0
 const max_block_width = 150.0
 
 pub data Point { x: F64, y: F64 }
+
+// A shuffle counts by reaching the real difference or its mirror image, or else it doesn't count.
+pub type Side = mirror | neither | real
 
 // `dots` has the center of each shuffle's dot, in the order of the shuffles.
 pub data Pile { axis: Axis, diameter: F64, dots: List<Point> }
@@ -33,16 +36,31 @@ fn axis_for(trial: Trial) -> Axis {
   Axis { low: high.negated(), high, left, right }
 }
 
-fn steps_of(trial: Trial) -> Steps {
-  claim result.counts.size == trial.shuffles.size
-
-  direction = match trial.tail {
+// Returns 1 if differences beyond the real one are to its right, or -1 if they're to its left.
+pub fn direction_of(trial: Trial) -> Int {
+  match trial.tail {
     :both => if trial.real_score.negative { -1 } else { 1 }
     :higher => 1
     :lower => -1
   }
+}
 
-  offsets = trial.shuffles.map(shuffle => shuffle.score.sub(trial.real_score).mul_int(direction))
+fn past_real(trial: Trial, shuffle: Shuffle) -> Integer {
+  shuffle.score.sub(trial.real_score).mul_int(direction_of(trial))
+}
+
+pub fn sides_of(trial: Trial) -> List<Side> {
+  trial.shuffles.map(shuffle => {
+    if not shuffle.is_extreme { return Side.neither }
+    if past_real(trial, shuffle).negative { Side.mirror } else { Side.real }
+  })
+}
+
+fn steps_of(trial: Trial) -> Steps {
+  claim result.counts.size == trial.shuffles.size
+
+  direction = direction_of(trial)
+  offsets = trial.shuffles.map(shuffle => past_real(trial, shuffle))
   var common = big.Nat.zero()
   for offset in offsets { common = common.gcd(offset.magnitude) }
   if common.is_zero() {
@@ -141,6 +159,29 @@ fn best_packing(steps: Steps, axis: Axis) -> Packing {
   best
 }
 
+// A bin may lie across the real difference's mirror image. If it has dots from both sides, those
+// that count move one bin outward, and push the bins there along as far as the first empty one.
+fn split_at_mirror(bins: [Int], sides: [Side]) -> List<Int> {
+  require sides.size == bins.size
+  claim result.size == bins.size
+
+  var last_gray = 0
+  for at, bin in bins {
+    if sides[at] == :neither { last_gray = min(last_gray, bin) }
+  }
+
+  var mirrored = Set<Int>()
+  for at, bin in bins {
+    if sides[at] == :mirror { mirrored.add(bin) }
+  }
+
+  var empty = last_gray
+  while mirrored.has(empty) { empty -= 1 }
+  List.filled_by(bins.size, at => {
+    if sides[at] == :mirror and bins[at] > empty { bins[at] - 1 } else { bins[at] }
+  })
+}
+
 // Fills a row from its middle outward, and returns the distance from the middle in dots.
 fn offset_in_row(place: Int, columns: Int) -> F64 {
   turn = place % columns
@@ -153,7 +194,8 @@ pub fn Pile.of(trial: Trial) -> Pile {
 
   axis = axis_for(trial)
   steps = steps_of(trial)
-  Packing { bins, bin_width, columns, diameter, .. } = best_packing(steps, axis)
+  Packing { bins: even_bins, bin_width, columns, diameter, .. } = best_packing(steps, axis)
+  bins = split_at_mirror(even_bins, sides_of(trial))
   real_x = axis.x(trial.real_difference())
   first_middle = (bin_width - axis.length(steps.size)) / 2.0
 

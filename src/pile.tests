@@ -1,4 +1,4 @@
-import ./helpers { Sample, tenths, trial_of }
+import ./helpers { Sample, drawn_trial, tenths, trial_of }
 import ./trial { Tail }
 
 const slack = 0.001
@@ -27,6 +27,15 @@ fn expect_sound_pile(trial: Trial) {
 
 test "dots stay in the picture and never overlap" (firsts: Sample, seconds: Sample, tail: Tail) {
   expect_sound_pile(trial_of(tenths(firsts), tenths(seconds), tail: tail, limit: 60))
+}
+
+test "any study makes a sound pile" (seed: Int) { expect_sound_pile(drawn_trial(seed, :both)) }
+
+test "dots only move out of a bin that has both colors, and only push those in their way" {
+  sides: List<Side> = [:mirror, :mirror, :mirror, :neither, :real]
+  expect split_at_mirror([-6, -4, -3, -2, 0], sides) == [-6, -4, -3, -2, 0]
+  expect split_at_mirror([-5, -3, -2, -2, 0], sides) == [-5, -4, -3, -2, 0]
+  expect split_at_mirror([-1, 0], [:mirror, :real]) == [-1, 0]
 }
 
 test "ties, outliers and fine measurements make sound piles" {

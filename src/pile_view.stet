@@ -1,7 +1,7 @@
 // The lower card: the pile of dots, and the real difference that they're compared with.
 import markup
 import ./drawing { px }
-import ./pile { Pile, Point, floor }
+import ./pile { Pile, Point, Side, direction_of, floor, sides_of }
 import ./timeline { Frame, Span, Timeline }
 import ./trial { Trial }
 import ./wording { Notation }
@@ -88,17 +88,41 @@ fn zone(from: F64, to: F64) -> Html {
   "<rect class='zone' x='{px(from)}' y='{top}' width='{px(to - from)}' height='{floor - top}'/>\n"
 }
 
-// Shades where the extreme differences are.
+// Returns where the shading starts for one side's dots, which lie `outward` of all the others.
+// That's on its line, unless a dot's center is on the line or on the wrong side. Then it goes
+// around that dot.
+fn edge(pile: Pile, sides: [Side], side: Side, line: F64, outward: F64) -> F64 {
+  var shift = 0.0
+  for at, center in pile.dots {
+    past = outward * (px(center.x) - line)
+    if sides[at] == side and past <= 0.0 { shift = min(shift, past - pile.diameter / 2.0) }
+    if sides[at] != side and past >= 0.0 { shift = max(shift, past + pile.diameter / 2.0) }
+  }
+
+  px(line + outward * shift)
+}
+
+// Shades the dots that count, and no others.
 fn zones(trial: Trial, pile: Pile) -> Html {
-  real = trial.real_difference()
+  (real, sides, outward) = (trial.real_difference(), sides_of(trial), F64(direction_of(trial)))
+  real_edge = edge(pile, sides, :real, px(pile.axis.x(real)), outward)
   match trial.tail {
-    :higher => zone(pile.axis.x(real), right)
-    :lower => zone(left, pile.axis.x(real))
+    :higher => zone(real_edge, right)
+    :lower => zone(left, real_edge)
     :both => {
       mirror = px(pile.axis.x(real.negated()))
+      mirror_edge = edge(pile, sides, :mirror, mirror, -outward)
+
+      // If every shuffle counts, the two sides may meet, and mustn't be shaded twice.
+      (low, high) = if outward > 0.0 {
+        (min(mirror_edge, real_edge), real_edge)
+      } else {
+        (real_edge, max(mirror_edge, real_edge))
+      }
+
       Html.join([
-        zone(left, pile.axis.x(real.abs().negated())),
-        zone(pile.axis.x(real.abs()), right),
+        zone(left, low),
+        zone(high, right),
         "<path class='limit mirror' d='M{mirror} {top}V{floor}'/>\n",
       ])
     }

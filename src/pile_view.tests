@@ -98,6 +98,12 @@ test "a column of unequal differences stands at their middle" {
   var columns = Map<Text, List<F64>>()
   for at, dot in svg.all("dot") {
     offset = dot.number("cx") - ruler.x(plain_difference(firsts + seconds, found.shuffles[at].deal))
+    if found.tail == :both and found.shuffles[at].score == found.real_score.neg() {
+      // This tie has moved one dot outward, from a gray column that was within half a dot of it.
+      expect -3.3 * dot.number("r") < offset < -1.0 * dot.number("r")
+      continue
+    }
+
     columns.get_or_insert("{dot.number("cx")}", []).push(offset)
   }
 
@@ -140,7 +146,15 @@ fn expect_real_mark(firsts: [Int], seconds: [Int], tail: Tail) {
 
   edges = svg.all("zone").flat_map(it => [it.number("x"), it.number("x") + it.number("width")])
   expect edges.size == shaded.size
-  for at, edge in edges { expect is_near(edge, shaded[at]) }
+  expect edges.map(edge => px(edge)).is_sorted()
+  for at, edge in edges {
+    // An edge only leaves its line to go around a dot, and goes no further than it has to.
+    expect is_near(edge, shaded[at]) or svg.all("dot").any(dot => {
+      x = dot.number("cx")
+      min(edge, shaded[at]) - 0.03 < x < max(edge, shaded[at]) + 0.03
+        and (edge - x).abs() < 1.1 * dot.number("r")
+    })
+  }
 }
 
 // Returns how many dots have their center in the shading, and how many dots there are. Those in it
