@@ -84,6 +84,20 @@ test "the options choose the shuffles, and which of them count" with scenarios {
   })
 }
 
+// These have 155,117,520 arrangements.
+const fifteen_each = "Long,Short\n3.08,2.13\n2.60,2.34\n2.71,1.95\n2.40,2.11\n2.23,2.09\n"
+  + "2.37,2.23\n2.27,2.41\n2.36,1.50\n2.80,2.20\n2.31,2.37\n"
+  + "2.56,2.31\n2.29,2.35\n2.12,2.66\n2.18,2.25\n2.50,2.35\n"
+
+const too_many = "a run makes at most 1,000,000 shuffles, and this study has more arrangements "
+  + "than that, so ask for fewer --shuffles"
+
+test "a run of over a million shuffles is refused" with scenarios {
+  with_tool(() => {
+    expect run_command("-n 1000001", input: fifteen_each) == refusal(2, too_many)
+  })
+}
+
 test "the picture is printed or saved, but never over the measurements" with scenarios {
   with_tool(() => {
     printed = run_command("in --title Wings").stdout
