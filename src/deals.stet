@@ -181,6 +181,7 @@ pub data Shuffles { deals: List<Deal>, is_complete: Bool }
 
 // Returns every arrangement if there are at most `limit`, or else `limit` random ones.
 pub fn shuffle(design: Design, limit: ShuffleCount, seed: Int) -> Shuffles {
+  proved require min(fair_deal_count(design), limit) <= 1_000_000
   claim every deal in result.deals { is_fair(deal, design) }
   claim result.is_complete == (fair_deal_count(design) <= limit)
   claim result.deals.size == min(fair_deal_count(design), limit)

@@ -47,6 +47,13 @@ fn main() -> u8 {
 
   claim never uses files except [files.read, io.save_or_print]
 
+  // No run is cut short. What's drawn has the shuffles that were asked for, or every arrangement.
+  claim before picture.draw(drawn, _, _) {
+    any cli.read<Options> returned asked {
+      drawn.shuffles.size == min(asked.shuffles, deals.fair_deal_count(drawn.study.design))
+    }
+  }
+
   options = cli.read<Options>("luck") catch e { return cli.report(e) }
   file = io.reader_or_stdin(options.file?.path()).read_all() catch e { return report(2, "{e}") }
   study = sheet.read(file, options.paired) catch problem { return report(1, problem.message()) }

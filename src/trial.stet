@@ -68,6 +68,7 @@ fn is_as_extreme(score: Integer, real: Integer, tail: Tail) -> Bool {
 }
 
 pub fn run(study: Study, tail: Tail, limit: ShuffleCount, seed: Int) -> Trial {
+  proved require min(deals.fair_deal_count(study.design), limit) <= 1_000_000
   claim result.study == study and result.tail == tail
   claim result.real_score.value() == exact_score(study, deals.real_deal(study.design))
   claim every shuffle in result.shuffles {
