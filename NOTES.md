@@ -11,7 +11,6 @@
 - **Is a first row such as `1.5 s,2 s` or `1e-3,2e-3` a row of names?** Here it is, as `10 cm,5 cm` has
   to be. So a file with no names loses such a row, if all its other rows are plain. The alternative is
   to have each name start with a letter.
-- **Should `--shuffles` have a limit?** Here it has none, so a huge one runs until memory is gone.
 
 ## Rules that must always hold
 1. Every shuffle uses each of our measurements once, and leaves both groups the size they were.
@@ -22,6 +21,8 @@
 5. The pile has one dot for each shuffle, and no dot hides another.
 6. No measurement of ours is dropped or misread. If the file is unclear, we're told where.
 7. In the finished picture, a dot's center is in the shading exactly when its shuffle counts.
+8. We get the shuffles that we asked for, or every arrangement, or a refusal, and never a run that's
+   quietly cut short. No run makes more than 1,000,000.
 
 ## Other rules
 - A file needs exactly two columns, and a first row that names them. A name can't be just a number,
@@ -50,5 +51,6 @@
   for a large study. It always shows the first three and the last.
 - Measurements show their values when there's room, and are otherwise plain dots. They keep the color
   of their real group.
+- A mistake in the measurements is reported first, then too many shuffles, and then a bad `--out`.
 - `--out` never overwrites the input file, or any file that holds just what was read, which covers
   standard input. It can't know the source of input that a pipe has changed on the way.

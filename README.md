@@ -25,14 +25,14 @@ differ in size. The examples are made up.
 | Option | What it does |
 |-|-|
 | `--paired` | Each row is a pair, whose measurements only swap with each other. |
-| `-n`, `--shuffles N` | The most shuffles to make, 2,000 by default. If there are no more arrangements than that, each is tried once. Otherwise the shuffles are random, and the share is an estimate. Many more dots make the animation jerky. Each shuffle takes about 700 bytes of memory, and up to 2 more for each measurement. |
+| `-n`, `--shuffles N` | The most shuffles to make, 2,000 by default. If there are no more arrangements than that, each is tried once. Otherwise the shuffles are random, and the share is an estimate. A run makes at most 1,000,000, so it's refused if both `N` and the number of arrangements are above that. Many more dots than the default make the animation jerky. Each shuffle takes about 700 bytes of memory, and up to 2 more for each measurement. |
 | `--tail both\|higher\|lower` | Which differences count. They're the first average minus the second. Choose before you look at the data. |
 | `--seed N` | Gives other shuffles. The same seed always gives the same picture. |
 | `--unit`, `--title` | Label the picture. |
 | `-o`, `--out FILE` | Saves the SVG in place of printing it. |
 
-It exits with 1 for a mistake in the measurements, 2 for a wrong option or a file that can't be read,
-and 3 if the picture can't be written.
+It exits with 1 for a mistake in the measurements, 2 for a wrong option, too many shuffles or a file
+that can't be read, and 3 if the picture can't be written.
 
 ## What's proved
 Each of these is about a run that finishes. None says that there's enough memory or time for it.
@@ -46,6 +46,9 @@ Each of these is about a run that finishes. None says that there's enough memory
 - **Every arrangement.** The number of arrangements is worked out correctly. If it's no more than
   `--shuffles`, each is tried exactly once, the real one isn't first, and at least one counts as
   extreme. Otherwise there are exactly `--shuffles` shuffles.
+- **The limit.** No run makes more than 1,000,000 shuffles. One that's drawn has as many as `--shuffles`
+  asked for, or as many as there are arrangements if that's fewer. The check for too many is exact. The
+  refusal's exit code and words, and that it comes second to a mistake in the file, are only tested.
 - **Counting.** The averages and their difference are worked out with no rounding. A shuffle counts
   exactly when its difference is at least as extreme as the real one, ties included, and the total is
   the number that count.
@@ -59,7 +62,7 @@ The proofs stop at these numbers and lists. All that turns them into words or a 
 tested.
 
 ## What's only tested
-- That the options reach the code above, and that the check on `--out` sees through links and
+- That the other options reach the code above, and that the check on `--out` sees through links and
   standard input.
 - Which mistake is reported, and its line number, with each separator and way of quoting.
 - That random shuffles are evenly spread, and follow the seed.

@@ -177,6 +177,15 @@ pub fn arrangements(design: Design) -> Integer {
 
 pub type ShuffleCount = Int where it >= 1
 
+pub const max_shuffles = 1_000_000
+
+// Whether a run would make more shuffles than any may.
+pub fn is_too_many(design: Design, limit: ShuffleCount) -> Bool {
+  claim result == (min(fair_deal_count(design), limit) > 1_000_000)
+
+  limit > max_shuffles and arrangements(design).compare(Integer.from_int(max_shuffles)) > 0
+}
+
 pub data Shuffles { deals: List<Deal>, is_complete: Bool }
 
 // Returns every arrangement if there are at most `limit`, or else `limit` random ones.

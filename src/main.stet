@@ -25,6 +25,9 @@ Options is cli.Cli {
   file as "FILE", out as "-o --out", shuffles as "-n --shuffles", tail as "--tail"
 }
 
+const too_many_shuffles = "a run makes at most {deals.max_shuffles.with_commas()} shuffles, and "
+  + "this study has more arrangements than that, so ask for fewer --shuffles"
+
 fn report(exit_code: u8, message: Str) -> u8 {
   io.report(exit_code, "luck: {system.unquoted_line(message)}")
 }
@@ -57,6 +60,7 @@ fn main() -> u8 {
   options = cli.read<Options>("luck") catch e { return cli.report(e) }
   file = io.reader_or_stdin(options.file?.path()).read_all() catch e { return report(2, "{e}") }
   study = sheet.read(file, options.paired) catch problem { return report(1, problem.message()) }
+  if deals.is_too_many(study.design, options.shuffles) { return report(2, too_many_shuffles) }
   if would_overwrite_input(options, file) catch e { return report(3, "{e}") } {
     return report(2, "--out would overwrite the measurements")
   }

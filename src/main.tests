@@ -98,6 +98,39 @@ test "a run of over a million shuffles is refused" with scenarios {
   })
 }
 
+test "a run that's too large leaves no picture, and keeps an old one" with scenarios {
+  // Twenty pairs have 1,048,576 arrangements, and forty a side have more than an Int holds.
+  (options, rows) = each(("--paired", 20), ("", 12), ("", 40))
+  (count, out) = (each(1_000_001, Int.max_value()), each("new.svg", "old.svg"))
+  with_tool(() => {
+    write_file("old.svg", "<svg/>")
+    expect run_command("{options} -n {count} -o {out}", input: "A,B\n" + "1,2\n".repeat(rows))
+      == refusal(2, too_many)
+    expect read_file("new.svg") is none and read_file("old.svg") == "<svg/>"
+  })
+}
+
+test "a small study may be asked for any number of shuffles" with scenarios {
+  with_tool(() => {
+    ran = run_command("-n 200000000", input: "Long,Short\n2.9,2.1\n2.8,2.2\n2.7,2.3\n")
+    expect ran.exit_code == 0 and ran.stderr.contains("2 of 20 shuffles (10.0%)")
+  })
+}
+
+test "a mistake in the measurements is reported before too many shuffles" with scenarios {
+  with_tool(() => {
+    expect run_command("-n 1000001", input: fifteen_each + "1,2s\n")
+      == refusal(1, "line 17: \"2s\" isn't a plain number, such as 2.35")
+  })
+}
+
+test "a first row with units is a row of names" with scenarios {
+  with_tool(() => {
+    ran = run_command("", input: "10 cm,5 cm\n2.41,2.18\n2.73,2.44\n2.19,1.96\n2.58,\n")
+    expect ran.stderr.starts_with("10 cm: 4 measurements") and ran.stderr.contains("(20.0%)")
+  })
+}
+
 test "the picture is printed or saved, but never over the measurements" with scenarios {
   with_tool(() => {
     printed = run_command("in --title Wings").stdout

@@ -2,20 +2,7 @@
 # Runs the built program on far more than a class would give it.
 set -eu
 
-count() { grep -c "class='$1" out.svg; }
-
-# Files each circle under a square as wide as it is, and compares it with those in the squares around.
-no_circles_overlap() {
-  awk -F "'" '/^<circle/ {
-    x = $4; y = $6; width = 2 * $8
-    if (width <= 0) exit 1
-    column = int(x / width); row = int(y / width)
-    for (i = column - 1; i <= column + 1; i++) for (j = row - 1; j <= row + 1; j++)
-      for (k = 0; k < filed[i, j]; k++)
-        if ((x - xs[i, j, k]) ^ 2 + (y - ys[i, j, k]) ^ 2 < width ^ 2 - 1e-9) exit 1
-    k = filed[column, row]++; xs[column, row, k] = x; ys[column, row, k] = y
-  }' out.svg
-}
+. "$(dirname "$0")/checks.sh"
 
 # Every arrangement of 17 pairs. With equal differences, only swapping none or all is as extreme.
 awk 'BEGIN { print "A,B"; for (i = 0; i < 17; i++) print i ".5," i }' > pairs.csv
@@ -24,12 +11,14 @@ grep -q '^2 of 131,072 shuffles' summary
 [ "$(count dot)" = 131072 ]
 [ "$(count 'dot extreme')" = 2 ]
 no_circles_overlap
+just_red_dots_are_shaded
 
 # Ten thousand measurements.
 awk 'BEGIN { print "A,B"; for (i = 0; i < 5000; i++) print (i * 37 % 300) / 100 "," (i * 91 % 300) / 100 }' > many.csv
 "$PROGRAM" many.csv -o out.svg 2> summary
 [ "$(count dot)" = 2000 ]
 no_circles_overlap
+just_red_dots_are_shaded
 tr -d , < summary | grep -q "^$(count 'dot extreme') of 2000 shuffles"
 
 # The most lopsided groups whose arrangements are all tried without being asked.
@@ -37,9 +26,11 @@ awk 'BEGIN { print "A,B"; print "1991,1"; for (i = 2; i <= 2000; i++) if (i != 1
 "$PROGRAM" one.csv --tail higher -o out.svg 2> summary
 grep -q '^10 of 2,000 shuffles' summary
 no_circles_overlap
+just_red_dots_are_shaded
 
 # An outlier crowds nearly all the dots into one bin, where they're about a tenth of a pixel wide.
 awk 'BEGIN { print "A,B\n2.5,250\n2.3,\n2.3,"; for (i = 0; i < 400; i++) print "," 2 + i % 37 / 100 }' > crowd.csv
 "$PROGRAM" crowd.csv -n 395000 -o out.svg 2> summary
 [ "$(count dot)" = 395000 ]
 no_circles_overlap
+just_red_dots_are_shaded
