@@ -55,6 +55,9 @@ Each of these is about a run that finishes. None says that there's enough memory
 - **Rounding.** Enough decimal places are chosen that a real difference only rounds to zero if it is.
 - **The pile** has one dot for each shuffle, and no two dots of a bin get the same number in it. Turning
   those numbers into positions is only tested.
+- **Splitting a bin** at the dashed line leaves no bin with both colors, makes none fuller, and moves
+  no dot by more than one bin. That supposes that the bins came in the order of their differences, which
+  is only tested, as is the shading itself.
 - **Saving.** The only file that's written is `--out`, and only after it has passed a check against
   what was read. That this check knows the measurements' file is only tested.
 
@@ -71,8 +74,10 @@ tested.
 - The words, the rounded numbers and the verdict.
 - The finished SVG, read against its own number lines. Each scene shows its own shuffle's averages,
   which slide from the last ones with their labels. Each shuffle has one circle, of the right color and
-  near its difference. The real difference is marked and shaded at its value.
-- That no circles overlap, in piles of up to 395,000, and that rounding can't make smaller ones do so.
+  near its difference. The real difference and its mirror are marked at their values.
+- That the shading holds the center of every dot that counts and of no other, for every tail, and that
+  its edge only leaves its line to go around a dot.
+- That no circles overlap, in piles of up to 1,000,000, and that rounding can't make smaller ones do so.
 - The timing, and that things really move. The animation has only been played in Chromium, and that
   test is skipped where Chromium is missing.
 

@@ -159,19 +159,46 @@ fn best_packing(steps: Steps, axis: Axis) -> Packing {
   best
 }
 
+// The real side has the bins from 0 up, and no gray dot is further out than one of the mirror's.
+spec fn is_in_order(bins: [Int], sides: [Side]) -> Bool {
+  sides.size == bins.size and every at in 0..bins.size {
+    (sides[at] == :real) == (bins[at] >= 0) and every gray in 0..bins.size {
+      if sides[at] == :mirror and sides[gray] == :neither { bins[at] <= bins[gray] }
+    }
+  }
+}
+
 // A bin may lie across the real difference's mirror image. If it has dots from both sides, those
 // that count move one bin outward, and push the bins there along as far as the first empty one.
 fn split_at_mirror(bins: [Int], sides: [Side]) -> List<Int> {
   require sides.size == bins.size
   claim result.size == bins.size
+  claim every at, bin in result {
+    bin == bins[at] or (sides[at] == :mirror and bin == bins[at] - 1)
+  }
+
+  // No bin is left with both colors, and none gets fuller, so the dots can keep their size.
+  claim if is_in_order(bins, sides) {
+    every one in 0..bins.size {
+      every other in 0..bins.size {
+        if result[one] == result[other] { sides[one] == sides[other] and bins[one] == bins[other] }
+      }
+    }
+  }
 
   var last_gray = 0
   for at, bin in bins {
+    invariant every done in 0..at { sides[done] != :neither or last_gray <= bins[done] }
+    invariant last_gray == 0
+      or any done in 0..at { sides[done] == :neither and last_gray == bins[done] }
+
     if sides[at] == :neither { last_gray = min(last_gray, bin) }
   }
 
   var mirrored = Set<Int>()
   for at, bin in bins {
+    invariant every done in 0..at { sides[done] != :mirror or mirrored.has(bins[done]) }
+
     if sides[at] == :mirror { mirrored.add(bin) }
   }
 
