@@ -1,16 +1,9 @@
 # Notes
 
 ## Open questions about the spec
-- **How few is "few enough"?** Here, no more arrangements than `--shuffles`.
-- **Does "at least as extreme" go one way or both?** Here it's both, by the size of the difference,
-  unless `--tail` says otherwise.
-- **Is `1.200` ever twelve hundred?** Between semicolons it's refused if the other numbers suggest so
-  (see below). Otherwise it's 1.2. So it's misread in a file that marks its thousands with a point, if
-  every number has such a mark, or if the separator isn't a semicolon. Refusing it there too would turn
-  away ordinary times such as 2.415.
-- **Is a first row such as `1.5 s,2 s` or `1e-3,2e-3` a row of names?** Here it is, as `10 cm,5 cm` has
-  to be. So a file with no names loses such a row, if all its other rows are plain. The alternative is
-  to have each name start with a letter.
+- **Should the limit on a run count its measurements too?** Here it only counts shuffles, and each
+  shuffle keeps a byte or two for each measurement. A million shuffles take 0.8 GB for 30 measurements
+  and 1.8 GB for 1,000, so a study of tens of thousands can still run out of memory.
 
 ## Rules that must always hold
 1. Every shuffle uses each of our measurements once, and leaves both groups the size they were.
@@ -26,14 +19,14 @@
 
 ## Other rules
 - A file needs exactly two columns, and a first row that names them. A name can't be just a number,
-  since a file with no names would then lose a row.
+  since a file with no names would then lose a row. But `10 cm,5 cm` and `1.5 s,2 s` are rows of names.
 - Commas, semicolons, tabs or bars separate cells. Blank rows are skipped, and so are blank cells,
   except that half a pair is refused.
 - A measurement is a plain decimal of any length, with no unit, exponent or thousands mark. Its
   decimal mark is a point, or also a comma in a file that's separated by semicolons. There, a number
   with exactly three decimals is refused if its mark could be for thousands: if the file has both marks,
   or if it has a bare whole number and all the others are whole or from 1.000 to 999.999 with three
-  decimals.
+  decimals. Anywhere else, `1.200` is 1.2.
 - The real arrangement is one of "every arrangement", but never the first. Random shuffles may repeat,
   and the real one isn't added to their pile or their count.
 - The verdict is "hardly ever" up to 1%, "seldom" up to 5%, "could be luck" up to 20%, and "could

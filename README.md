@@ -3,7 +3,7 @@
 Two groups timed their paper helicopters, and one average is higher. Could that be luck? This command
 reshuffles the measurements between the groups, and makes an animated SVG of it. Each shuffle drops
 one dot on a pile, slowly at first and then faster. At the end the real difference is marked, and the
-shuffles that are at least as extreme are counted.
+shuffles that are at least as extreme are counted. Their dots turn red, and are the ones in the shading.
 
 ## Running it
 
@@ -21,6 +21,11 @@ differ in size. The examples are made up.
     2.41,2.18
     2.73,2.44
     2.19,
+
+No rule can always guess what a file meant, so there are three limits:
+- Thousands marks must be taken out. `1.200` is usually read as 1.2.
+- A file without names can lose its first row if that row has units, since `1.5 s,2 s` is read as names.
+- Decimal commas need semicolons between the cells, or `2,41` is read as two cells.
 
 | Option | What it does |
 |-|-|
