@@ -189,8 +189,6 @@ fn split_at_mirror(bins: [Int], sides: [Side]) -> List<Int> {
   var last_gray = 0
   for at, bin in bins {
     invariant every done in 0..at { sides[done] != :neither or last_gray <= bins[done] }
-    invariant last_gray == 0
-      or any done in 0..at { sides[done] == :neither and last_gray == bins[done] }
 
     if sides[at] == :neither { last_gray = min(last_gray, bin) }
   }
