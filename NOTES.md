@@ -1,9 +1,7 @@
 # Notes
 
 ## Open questions about the spec
-- **Should the limit on a run count its measurements too?** Here it only counts shuffles, and each
-  shuffle keeps a byte or two for each measurement. A million shuffles take 0.8 GB for 30 measurements
-  and 1.8 GB for 1,000, so a study of tens of thousands can still run out of memory.
+None.
 
 ## Rules that must always hold
 1. Every shuffle uses each of our measurements once, and leaves both groups the size they were.
@@ -16,6 +14,11 @@
 7. In the finished picture, a dot's center is in the shading exactly when its shuffle counts.
 8. We get the shuffles that we asked for, or every arrangement, or a refusal, and never a run that's
    quietly cut short. No run makes more than 1,000,000.
+9. Every median that's shown or counted is the true median of that arrangement's own group, and is
+   compared exactly.
+10. With medians, and at least three measurements in each group, making the study's largest
+    measurement larger or its smallest smaller never changes which shuffles count.
+11. A far-out measurement is only pointed out. It's shuffled and counted like any other.
 
 ## Other rules
 - A file needs exactly two columns, and a first row that names them. A name can't be just a number,
@@ -29,6 +32,19 @@
   decimals. Anywhere else, `1.200` is 1.2.
 - The real arrangement is one of "every arrangement", but never the first. Random shuffles may repeat,
   and the real one isn't added to their pile or their count.
+- The shuffles and their order are the same with medians as with averages, and a large run takes at
+  most about twice as long.
+- Medians and their differences have as many decimals as the study's most precise measurement, and one
+  more if they end in a half. If a measurement is written with over four decimals, they're rounded as
+  averages are.
+- Wherever the upper card comes to rest, the measurements that make each median are ringed: one in an
+  odd group and two in an even one, even among repeats. No ring shows while measurements change lanes.
+- The quartiles are the medians of a real group's lower and upper halves, and an odd group's middle
+  measurement is in neither. A measurement is far out if it's beyond a quartile by more than three times
+  the distance between them. A group has none if it has fewer than six measurements, or equal quartiles.
+- A group's far-out measurements are listed straight after its line of the summary, from low to high,
+  with repeats, and with as many decimals as the most precise measurement in either group. After five,
+  the rest are only counted.
 - The verdict is "hardly ever" up to 1%, "seldom" up to 5%, "could be luck" up to 20%, and "could
   easily be luck" above that. For random shuffles it's judged with one extreme shuffle added, so
   that a handful can't look like strong evidence.
