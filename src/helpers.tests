@@ -1,6 +1,6 @@
 import random
 import ./sheet
-import ./trial { Tail, Trial }
+import ./trial { Comparison, Tail, Trial }
 
 // Runs a trial on two groups that are written as "1 2 3".
 pub fn trial_of(
@@ -9,6 +9,7 @@ pub fn trial_of(
   is_paired: Bool = false,
   tail: Tail = :both,
   limit: Int = 2000,
+  comparison: Comparison = :averages,
 ) -> Trial {
   (left, right) = (firsts.words().list(), seconds.words().list())
   var text = "A,B\n"
@@ -16,7 +17,7 @@ pub fn trial_of(
     text.add("{left.get(row) else ""},{right.get(row) else ""}\n")
   }
 
-  trial.run(sheet.read(text, is_paired), tail, limit, 1)
+  trial.run(sheet.read(text, is_paired), comparison, tail, limit, 1)
 }
 
 pub type Small = Int where -4 <= it <= 4
@@ -37,4 +38,12 @@ pub fn drawn_trial(seed: Int, tail: Tail) -> Trial {
   for _ in 0..rng.below(3) { values[rng.below(values.size)] += 100 * spread }
   limit = [1, 4, 40, 130][rng.below(4)]
   trial_of(tenths(values[..firsts]), tenths(values[firsts..]), is_paired, tail, limit)
+}
+
+// Returns the values whose average is the group's center. For a median, that's what's left when the
+// lowest and the highest have been crossed off in pairs, as a student would.
+pub fn central(group: [Int], comparison: Comparison) -> List<Int> {
+  var left = group.sorted()
+  while comparison == :medians and left.size > 2 { left = left[1..left.size - 1] }
+  left
 }

@@ -17,7 +17,7 @@ pub fn Readout.label_x(self) -> F64 { drawing.pill_middle(@text, @x) }
 pub data Scene { chips: List<Point>, first: Readout, second: Readout, gap: Readout }
 
 pub fn Scene.of(trial: Trial, lanes: Lanes, notation: Notation, deal: [Group]) -> Scene {
-  (first, second) = (trial.average(deal, :first), trial.average(deal, :second))
+  (first, second) = (trial.center(deal, :first), trial.center(deal, :second))
   (first_x, second_x) = (lanes.axis.x(first), lanes.axis.x(second))
 
   // The difference is written beside the gap, on the right unless that's too near the edge.

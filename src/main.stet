@@ -65,7 +65,7 @@ fn main() -> u8 {
     return report(2, "--out would overwrite the measurements")
   }
 
-  outcome = trial.run(study, options.tail, options.shuffles, options.seed)
+  outcome = trial.run(study, :averages, options.tail, options.shuffles, options.seed)
   notation = Notation.of(outcome, options.unit)
   svg = picture.draw(outcome, notation, options.title)
   io.save_or_print(options.out?.path(), add => add(svg)) catch e { return report(3, "{e}") }

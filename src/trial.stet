@@ -2,17 +2,23 @@
 import big { Integer }
 import ./deals { Deal, ShuffleCount }
 import ./fraction { Fraction, power_of_ten }
-import ./study { Group, Study }
+import ./ranking { Lineup, double_median, exact_double_median, members, sorted_group }
+import ./study { Design, Group, Study }
 
-// Which way a difference has to go to count. The first group's average is the higher or lower one.
+// What stands for the center of a group.
+pub type Comparison = averages | medians
+
+// Which way a difference has to go to count. The first group's center is the higher or lower one.
 pub type Tail = both | higher | lower
 
-// `score` is the first group's average minus the second's, multiplied by both groups' sizes. That
+// `score` is the first group's center minus the second's, multiplied by `score_factor`. That
 // factor is the same for every shuffle, and makes it a whole number of the last decimal place.
 pub data Shuffle { deal: Deal, score: Integer, is_extreme: Bool }
 
 pub data Trial {
   study: Study,
+  lineup: Lineup,  // All of the study's measurements.
+  comparison: Comparison,
   tail: Tail,
   real_score: Integer,
   shuffles: List<Shuffle>,
@@ -23,9 +29,20 @@ spec fn exact_total(values: [Integer], deal: [Group], group: Group) -> Int {
   range_list(0, values.size).sum(at => if deal.get(at) == group { values[at].value() } else { 0 })
 }
 
-spec fn exact_score(study: Study, deal: [Group]) -> Int {
-  exact_total(study.values, deal, :first) * deal.count_of(:second)
-    - exact_total(study.values, deal, :second) * deal.count_of(:first)
+spec fn score_factor(design: Design, comparison: Comparison) -> Int {
+  match comparison {
+    :averages => design.first_size * design.second_size
+    :medians => 2
+  }
+}
+
+spec fn exact_score(study: Study, comparison: Comparison, deal: [Group]) -> Int {
+  match comparison {
+    :averages => exact_total(study.values, deal, :first) * deal.count_of(:second)
+      - exact_total(study.values, deal, :second) * deal.count_of(:first)
+    :medians => exact_double_median(sorted_group(study.values, deal, :first))
+      - exact_double_median(sorted_group(study.values, deal, :second))
+  }
 }
 
 spec fn counts(score: Int, real: Int, tail: Tail) -> Bool {
@@ -48,13 +65,17 @@ fn total(values: [Integer], deal: [Group], group: Group) -> Integer {
   sum
 }
 
-fn score_of(study: Study, deal: [Group]) -> Integer {
+fn score_of(study: Study, lineup: [Size], comparison: Comparison, deal: [Group]) -> Integer {
   proved require deals.is_fair(deal, study.design)
-  claim result.value() == exact_score(study, deal)
+  claim result.value() == exact_score(study, comparison, deal)
 
-  total(study.values, deal, :first)
-    .mul_int(study.design.second_size)
-    .sub(total(study.values, deal, :second).mul_int(study.design.first_size))
+  match comparison {
+    :averages => total(study.values, deal, :first)
+      .mul_int(study.design.second_size)
+      .sub(total(study.values, deal, :second).mul_int(study.design.first_size))
+    :medians => double_median(study.values, members(lineup, deal, :first))
+      .sub(double_median(study.values, members(lineup, deal, :second)))
+  }
 }
 
 fn is_as_extreme(score: Integer, real: Integer, tail: Tail) -> Bool {
@@ -67,13 +88,19 @@ fn is_as_extreme(score: Integer, real: Integer, tail: Tail) -> Bool {
   }
 }
 
-pub fn run(study: Study, tail: Tail, limit: ShuffleCount, seed: Int) -> Trial {
+pub fn run(
+  study: Study,
+  comparison: Comparison,
+  tail: Tail,
+  limit: ShuffleCount,
+  seed: Int,
+) -> Trial {
   proved require min(deals.fair_deal_count(study.design), limit) <= 1_000_000
-  claim result.study == study and result.tail == tail
-  claim result.real_score.value() == exact_score(study, deals.real_deal(study.design))
+  claim result.study == study and result.comparison == comparison and result.tail == tail
+  claim result.real_score.value() == exact_score(study, comparison, deals.real_deal(study.design))
   claim every shuffle in result.shuffles {
     deals.is_fair(shuffle.deal, study.design)
-      and shuffle.score.value() == exact_score(study, shuffle.deal)
+      and shuffle.score.value() == exact_score(study, comparison, shuffle.deal)
       and shuffle.is_extreme == counts(shuffle.score.value(), result.real_score.value(), tail)
   }
 
@@ -86,8 +113,8 @@ pub fn run(study: Study, tail: Tail, limit: ShuffleCount, seed: Int) -> Trial {
   // The number that the class is told comes from the measurements alone.
   claim result.extreme_count() == result.shuffles.count(shuffle => {
     counts(
-      exact_score(study, shuffle.deal),
-      exact_score(study, deals.real_deal(study.design)),
+      exact_score(study, comparison, shuffle.deal),
+      exact_score(study, comparison, deals.real_deal(study.design)),
       tail,
     )
   })
@@ -95,58 +122,74 @@ pub fn run(study: Study, tail: Tail, limit: ShuffleCount, seed: Int) -> Trial {
   // The class is never told that its own result can't happen.
   claim if result.is_complete { result.shuffles.any(shuffle => shuffle.is_extreme) }
 
-  real_score = score_of(study, deals.real_deal(study.design))
+  lineup = ranking.line_up(study.values)
+  real_score = score_of(study, lineup, comparison, deals.real_deal(study.design))
   dealt = deals.shuffle(study.design, limit, seed)
   var shuffles = List<Shuffle>()
   for deal in dealt.deals {
-    score = score_of(study, deal)
+    score = score_of(study, lineup, comparison, deal)
     shuffles.push(Shuffle { deal, score, is_extreme: is_as_extreme(score, real_score, tail) })
   }
 
-  Trial { study, tail, real_score, shuffles, is_complete: dealt.is_complete }
+  Trial { study, lineup, comparison, tail, real_score, shuffles, is_complete: dealt.is_complete }
 }
 
 pub fn Trial.extreme_count(self) -> Size { @shuffles.count(shuffle => shuffle.is_extreme) }
 
-pub fn Trial.average(self, deal: [Group], group: Group) -> Fraction {
+// Returns a group's average or its median, whichever is compared.
+pub fn Trial.center(self, deal: [Group], group: Group) -> Fraction {
   claim if deals.is_fair(deal, @study.design) {
-    result.has_parts(
-      exact_total(@study.values, deal, group),
-      deal.count_of(group) * big.power(10, @study.places),
-    )
+    match @comparison {
+      :averages => result.has_parts(
+        exact_total(@study.values, deal, group),
+        deal.count_of(group) * big.power(10, @study.places),
+      )
+      :medians => result.has_parts(
+        exact_double_median(sorted_group(@study.values, deal, group)),
+        2 * big.power(10, @study.places),
+      )
+    }
   }
 
-  Fraction {
-    top: total(@study.values, deal, group),
-    bottom: power_of_ten(@study.places).mul_int(@study.design.size_of(group)),
+  (top, count) = match @comparison {
+    :averages => (total(@study.values, deal, group), Int(@study.design.size_of(group)))
+    :medians => (double_median(@study.values, members(@lineup, deal, group)), 2)
   }
+
+  Fraction { top, bottom: power_of_ten(@study.places).mul_int(count) }
 }
 
-// Turns a score into the difference of averages that it stands for.
+// Turns a score into the difference that it stands for.
 pub fn Trial.difference(self, score: Integer) -> Fraction {
   claim result.has_parts(
     score.value(),
-    big.power(10, @study.places) * (@study.design.first_size * @study.design.second_size),
+    big.power(10, @study.places) * score_factor(@study.design, @comparison),
   )
 
-  sizes = Fraction.of(@study.design.first_size).times(Fraction.of(@study.design.second_size))
-  Fraction.decimal(score, @study.places).over(sizes)
+  factor = match @comparison {
+    :averages => Fraction.of(@study.design.first_size).times(Fraction.of(@study.design.second_size))
+    :medians => Fraction.of(2)
+  }
+
+  Fraction.decimal(score, @study.places).over(factor)
 }
 
 pub fn Trial.real_difference(self) -> Fraction {
   claim result.has_parts(
     @real_score.value(),
-    big.power(10, @study.places) * (@study.design.first_size * @study.design.second_size),
+    big.power(10, @study.places) * score_factor(@study.design, @comparison),
   )
 
   @difference(@real_score)
 }
 
-// Dots are placed and judged by their scores, while the class is shown averages. The two agree.
-pub proof fn score_stands_for_averages(trial: Trial, deal: Deal, score: Integer) {
-  require deals.is_fair(deal, trial.study.design), score.value() == exact_score(trial.study, deal)
-  claim if trial.average(deal, :first) returns first {
-    if trial.average(deal, :second) returns second {
+// Dots are placed and judged by their scores, while the class is shown averages or medians. The two
+// agree.
+pub proof fn score_stands_for_centers(trial: Trial, deal: Deal, score: Integer) {
+  require deals.is_fair(deal, trial.study.design),
+    score.value() == exact_score(trial.study, trial.comparison, deal)
+  claim if trial.center(deal, :first) returns first {
+    if trial.center(deal, :second) returns second {
       trial.difference(score).is_difference_of(first, second)
     }
   }

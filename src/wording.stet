@@ -107,7 +107,7 @@ pub fn summary(trial: Trial, notation: Notation) -> Text {
   var lines = List<Text>()
   for group in Group.all {
     size = study.design.size_of(group).with_noun("measurement", "measurements")
-    average = trial.average(deals.real_deal(study.design), group)
+    average = trial.center(deals.real_deal(study.design), group)
     lines.push("{study.name_of(group)}: {size}, averaging {notation.amount(average)}.")
   }
 
