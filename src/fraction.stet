@@ -75,6 +75,11 @@ pub fn Fraction.digits(self, places: Size) -> Integer {
   Fraction { top: @top.mul(power_of_ten(places)), bottom: @bottom }.rounded(:half_up)
 }
 
+// Whether this many places are enough to write it without rounding.
+pub fn Fraction.fits(self, places: Size) -> Bool {
+  @digits(places).mul(@bottom).compare(@top.mul(power_of_ten(places))) == 0
+}
+
 // Rounds halves away from zero, as a class would, and never writes a negative zero.
 pub fn Fraction.to_fixed(self, places: Size) -> Text {
   rounded = @digits(places)

@@ -28,7 +28,7 @@ pub fn tenths(sample: [Int]) -> Text { sample.map(n => (F64(n) / 10.0).to_fixed(
 
 // Draws a study of any kind. It has many ties or hardly any, and up to two wild measurements, which
 // crowd the dots against a line or bring the two lines together.
-pub fn drawn_trial(seed: Int, tail: Tail) -> Trial {
+pub fn drawn_trial(seed: Int, tail: Tail, comparison: Comparison = :averages) -> Trial {
   var rng = random.new(seed)
   (is_paired, firsts) = (rng.below(3) == 0, 1 + rng.below(7))
   seconds = if is_paired { firsts } else { 1 + rng.below(7) }
@@ -37,7 +37,7 @@ pub fn drawn_trial(seed: Int, tail: Tail) -> Trial {
   for _ in 0..firsts + seconds { values.push(rng.below(spread)) }
   for _ in 0..rng.below(3) { values[rng.below(values.size)] += 100 * spread }
   limit = [1, 4, 40, 130][rng.below(4)]
-  trial_of(tenths(values[..firsts]), tenths(values[firsts..]), is_paired, tail, limit)
+  trial_of(tenths(values[..firsts]), tenths(values[firsts..]), is_paired, tail, limit, comparison)
 }
 
 // Returns the values whose average is the group's center. For a median, that's what's left when the

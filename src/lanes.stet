@@ -8,7 +8,7 @@ import ./pile { Point }
 import ./study { Group, Study }
 import ./wording
 
-// The lanes mirror each other around this line, and the averages are shown between them.
+// The lanes mirror each other around this line, and their centers are shown between them.
 pub const middle = 257.0
 pub const inner_edge = 39.0
 pub const outer_edge = 153.0

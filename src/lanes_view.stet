@@ -1,4 +1,4 @@
-// The upper card: the measurements in their groups, the two averages and the gap between them.
+// The upper card: the measurements in their groups, the two centers and the gap between them.
 import markup
 import ./deals
 import ./drawing { px }
@@ -27,8 +27,8 @@ pub fn Scene.of(trial: Trial, lanes: Lanes, notation: Notation, deal: [Group]) -
   fits = on_right + clearance < drawing.width - 24.0
   Scene {
     chips: lanes.place(deal),
-    first: Readout { x: first_x, text: "average {notation.amount(first)}" },
-    second: Readout { x: second_x, text: "average {notation.amount(second)}" },
+    first: Readout { x: first_x, text: "{trial.comparison.noun} {notation.amount(first)}" },
+    second: Readout { x: second_x, text: "{trial.comparison.noun} {notation.amount(second)}" },
     gap: Readout { x: if fits { on_right } else { min(first_x, second_x) - clearance }, text },
   }
 }
@@ -80,7 +80,7 @@ fn sliding(from_x: F64, to_x: F64, content: Html) -> Html {
   "<g class='slide' style='--dx:{px(from_x - to_x)}px'>{content}</g>\n"
 }
 
-fn average_line(before: Readout, after: Readout, group: Group) -> Html {
+fn center_line(before: Readout, after: Readout, group: Group) -> Html {
   end = y_at(group, outer_edge - 24.0)
   sliding(
     before.x,
@@ -111,12 +111,12 @@ fn readout(before: Readout, after: Readout, y: F64, class: Str) -> Html {
   )
 }
 
-// Draws `after`. During `motion` the chips get there from `before`, and then the averages do.
+// Draws `after`. During `motion` the chips get there from `before`, and then the centers do.
 pub fn draw(trial: Trial, lanes: Lanes, before: Scene, after: Scene, motion: Span) -> Html {
   design = trial.study.design
   var parts = List<Html>()
-  parts.push(average_line(before.first, after.first, :first))
-  parts.push(average_line(before.second, after.second, :second))
+  parts.push(center_line(before.first, after.first, :first))
+  parts.push(center_line(before.second, after.second, :second))
   if design.is_paired {
     for pair in 0..design.first_size {
       parts.push(tether(before, after, pair, design.first_size + pair))

@@ -1,12 +1,19 @@
 // These tests read the upper card of the finished SVG.
-import ./helpers { Sample, tenths, trial_of }
+import ./helpers { Sample, central, tenths, trial_of }
+import ./trial { Comparison }
 import ./viewer { Element, is_near, numbers_in, reads_as, view }
 
 // Returns the picture, and the measurements in the order of their chips.
-fn view_of(firsts: [Int], seconds: [Int], is_paired: Bool) -> (Element, List<F64>) {
+fn view_of(
+  firsts: [Int],
+  seconds: [Int],
+  is_paired: Bool,
+  comparison: Comparison = :averages,
+) -> (Element, List<F64>) {
   most = if is_paired { min(firsts.size, seconds.size) } else { 5 }
   (left, right) = (firsts.first_items(most), seconds.first_items(most))
-  found = trial_of(tenths(left), tenths(right), is_paired: is_paired, limit: 4)
+  found =
+    trial_of(tenths(left), tenths(right), is_paired: is_paired, limit: 4, comparison: comparison)
   (view(found), (left + right).map(value => F64(value) / 10.0))
 }
 
@@ -68,6 +75,41 @@ test "each scene shows the averages of its own lanes, and their difference" (
     expect reads_as(label(scene, "ink").text, averages[0] - averages[1])
     bar = numbers_in(scene.only("stretch").tag.get("transform") else "")
     expect is_near(bar[0], ruler.x(averages[1])) and is_near(bar[0] + bar[1], ruler.x(averages[0]))
+  }
+}
+
+// The one or two measurements that make the median of the chips in a lane.
+fn lane_middle(lane: Element, scene: Element, values: [F64]) -> List<F64> {
+  var in_tenths = List<Int>()
+  for at, (_, y) in chip_centers(scene) {
+    if lane.spans_y(y) {
+      in_tenths.push((10.0 * values[at]).round().to_int() else panic("it's small"))
+    }
+  }
+
+  central(in_tenths, :medians).map(value => F64(value) / 10.0)
+}
+
+test "each scene shows the medians of its own lanes, and their difference, with no rounding" (
+  firsts: Sample,
+  seconds: Sample,
+  is_paired: Bool,
+) {
+  (svg, values) = view_of(firsts, seconds, is_paired, :medians)
+  ruler = svg.ruler(svg.all("card")[0])
+  for scene in svg.all("scene") {
+    var medians = List<F64>()
+    for group in ["first", "second"] {
+      made_of = lane_middle(svg.only("lane {group}"), scene, values)
+      median = made_of.sum() / F64(made_of.size)
+      expect is_near(scene.only("average {group}").path()[0], ruler.x(median))
+      expect label(scene, group).text.starts_with("median ")
+      expect (numbers_in(label(scene, group).text)[0] - median).abs() < 1e-9
+      medians.push(median)
+    }
+
+    expect (numbers_in(label(scene, "ink").text)[0] - (medians[0] - medians[1])).abs() < 1e-9
+    expect not scene.text.contains("average")
   }
 }
 

@@ -5,14 +5,15 @@ import system
 import ./deals { ShuffleCount }
 import ./picture
 import ./sheet
-import ./trial { Tail }
+import ./trial { Comparison, Tail }
 import ./wording { Notation }
 
 // Shuffles two groups' measurements, to show whether their difference could be luck.
 data Options {
   file: cli.FileOrDash?,  // two columns of CSV, each under its group's name
-  out: cli.File?,         // where to save the SVG, in place of printing it
-  paired: Bool,           // each row is a pair, whose measurements only swap with each other
+  out: cli.File?,  // where to save the SVG, in place of printing it
+  paired: Bool,  // each row is a pair, whose measurements only swap with each other
+  compare: Comparison = :averages,  // what to compare; choose before you see the result
   // the most to make; if that covers every arrangement, each is tried once
   shuffles: ShuffleCount = 2000,
   tail: Tail = :both,  // count big differences either way, or only higher or lower ones
@@ -22,7 +23,11 @@ data Options {
 }
 
 Options is cli.Cli {
-  file as "FILE", out as "-o --out", shuffles as "-n --shuffles", tail as "--tail"
+  file as "FILE",
+  out as "-o --out",
+  shuffles as "-n --shuffles",
+  compare as "--compare",
+  tail as "--tail"
 }
 
 const too_many_shuffles = "a run makes at most {deals.max_shuffles.with_commas()} shuffles, and "
@@ -65,7 +70,7 @@ fn main() -> u8 {
     return report(2, "--out would overwrite the measurements")
   }
 
-  outcome = trial.run(study, :averages, options.tail, options.shuffles, options.seed)
+  outcome = trial.run(study, options.compare, options.tail, options.shuffles, options.seed)
   notation = Notation.of(outcome, options.unit)
   svg = picture.draw(outcome, notation, options.title)
   io.save_or_print(options.out?.path(), add => add(svg)) catch e { return report(3, "{e}") }

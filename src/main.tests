@@ -84,6 +84,50 @@ test "the options choose the shuffles, and which of them count" with scenarios {
   })
 }
 
+const bad_flight =
+  "Long,Short\n2.70,2.21\n2.58,1.86\n2.64,2.12\n2.81,2.36\n2.49,5.90\n2.97,2.13\n,2.30\n"
+
+test "one bad flight ruins the averages, but not the medians, however bad it is" with scenarios {
+  study = bad_flight.replace("5.90", each("5.90", "590"))
+  with_tool(() => {
+    expect run_command("", input: bad_flight).stderr.contains("1,716 of 1,716 shuffles (100%)")
+    ran = run_command("--compare medians --unit s", input: study)
+    expect ran.exit_code == 0 and ran.stderr == """
+      Long: 6 measurements, with a median of 2.67 s.
+      Short: 7 measurements, with a median of 2.21 s.
+      The real difference is +0.46 s.
+      All 1,716 possible arrangements, once each.
+      A shuffle counts if its difference is at least as big as the real one, either way. Ties count too.
+      69 of 1,716 shuffles (4.0%) are at least as extreme. Luck alone seldom does this.
+
+      """
+  })
+}
+
+test "medians go with tails, repeats and pairs, and keep their halves" with scenarios {
+  (options, rows, expected) = each(
+    ("--tail lower", "2.8,2.6\n2.0,2.2\n2.0,2.7\n1.7,2.9\n,2.8\n,2.5\n", "(6.2%)"),
+    (
+      "--paired --tail higher",
+      "2.4,2.1\n2.9,2.6\n1.9,2.0\n2.6,2.2\n3.1,2.8\n2.2,2.2\n2.7,2.3\n2.0,1.8\n",
+      "(12.5%)",
+    ),
+    ("", "410,120\n655,305\n702,388\n980,\n", "The real difference is +373.5."),
+  )
+  with_tool(() => {
+    ran = run_command("--compare medians {options}", input: "Long,Short\n{rows}")
+    expect ran.exit_code == 0 and ran.stderr.contains(expected)
+  })
+}
+
+test "averages are the default, and there's no third comparison" with scenarios {
+  with_tool(() => {
+    expect run_command("in --compare averages") == run_command("in")
+    ran = run_command("--compare modes -o out.svg", input: "Long,Short\n2.4,2.1\n2.5,2.2\n")
+    expect ran.exit_code == 2 and ran.stderr.contains("medians") and read_file("out.svg") is none
+  })
+}
+
 // These have 155,117,520 arrangements.
 const fifteen_each = "Long,Short\n3.08,2.13\n2.60,2.34\n2.71,1.95\n2.40,2.11\n2.23,2.09\n"
   + "2.37,2.23\n2.27,2.41\n2.36,1.50\n2.80,2.20\n2.31,2.37\n"
@@ -95,6 +139,7 @@ const too_many = "a run makes at most 1,000,000 shuffles, and this study has mor
 test "a run of over a million shuffles is refused" with scenarios {
   with_tool(() => {
     expect run_command("-n 1000001", input: fifteen_each) == refusal(2, too_many)
+    expect run_command("-n 1000001 --compare medians", input: fifteen_each) == refusal(2, too_many)
   })
 }
 

@@ -31,6 +31,10 @@ test "dots stay in the picture and never overlap" (firsts: Sample, seconds: Samp
 
 test "any study makes a sound pile" (seed: Int) { expect_sound_pile(drawn_trial(seed, :both)) }
 
+test "any study's medians make a sound pile" (seed: Int, tail: Tail) {
+  expect_sound_pile(drawn_trial(seed, tail, :medians))
+}
+
 test "dots only move out of a bin that has both colors, and only push those in their way" {
   sides: List<Side> = [:mirror, :mirror, :mirror, :neither, :real]
   expect split_at_mirror([-6, -4, -3, -2, 0], sides) == [-6, -4, -3, -2, 0]

@@ -11,7 +11,8 @@ const left = 44.0
 const right = drawing.width - left
 
 fn backdrop(trial: Trial, pile: Pile, notation: Notation) -> Html {
-  title = "average of {trial.study.first_name} − average of {trial.study.second_name}"
+  noun = trial.comparison.noun
+  title = "{noun} of {trial.study.first_name} − {noun} of {trial.study.second_name}"
   Html.join([
     drawing.card(510.0, 884.0),
     drawing.grid(pile.axis, top, floor, wording.signed_number),

@@ -184,6 +184,29 @@ test "in any study, the dots in the shading are the shuffles that count" (seed: 
   }
 }
 
+test "with medians too, the dots in the shading are the shuffles that count" (
+  seed: Int,
+  tail: Tail,
+) {
+  found = drawn_trial(seed, tail, :medians)
+  expect shaded_share(found) == (found.extreme_count(), found.shuffles.size)
+}
+
+test "a bad flight's pile of medians is shaded as it's counted, over an axis that says so" {
+  found = trial_of(
+    "2.70 2.58 2.64 2.81 2.49 2.97",
+    "2.21 1.86 2.12 2.36 5.90 2.13 2.30",
+    comparison: :medians,
+  )
+  expect shaded_share(found) == (69, 1716)
+  expect_every_circle_in_view(found)
+
+  svg = view(found)
+  expect svg.children.any(it => it.text == "median of A − median of B (s)")
+  expect svg.only("carry").text == "real difference +0.46 s"
+  expect is_near(svg.only("accent").center().0, lower_ruler(svg).x(0.46))
+}
+
 test "the shading holds just the red dots when a decimal point was forgotten" {
   found = trial_of("270 2.28 2.64 2.35 2.45 2.97", "2.76 1.86 2.12 2.56 1.90 2.13")
   expect shaded_share(found) == (70, 924)

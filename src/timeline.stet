@@ -68,7 +68,7 @@ fn shuffles_to_show(starts: [Int], gap: Int) -> List<Size> {
   shown
 }
 
-// A dot sets off once the averages have slid into place.
+// A dot sets off once the centers have slid into place.
 fn drop_during(shuffle: Span, is_shown: Bool) -> Drop {
   wait = shuffle.length * 65 / 100
   Drop {

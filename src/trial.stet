@@ -6,7 +6,10 @@ import ./ranking { Lineup, double_median, exact_double_median, members, sorted_g
 import ./study { Design, Group, Study }
 
 // What stands for the center of a group.
-pub type Comparison = averages | medians
+pub table Comparison | noun: Str {
+  averages           | "average"
+  medians            | "median"
+}
 
 // Which way a difference has to go to count. The first group's center is the higher or lower one.
 pub type Tail = both | higher | lower

@@ -4,16 +4,26 @@ import ./fraction { Fraction }
 import ./study { Group }
 import ./trial { Tail, Trial }
 
-// How averages and differences are written.
-pub data Notation { places: Size, unit: Text }
+// How averages, medians and differences are written. With `keeps_halves`, a value that's halfway
+// between two of the last place gets one place more.
+pub data Notation { places: Size, keeps_halves: Bool, unit: Text }
 
-// Uses enough places for the measurements' spread, and never shows a real difference as zero.
+const usual_max_places = 4  // A spreadsheet's formula may have written sixteen.
+
+// Medians are written in full, so that they can be checked by hand. What's rounded gets enough
+// places for the measurements' spread, and a real difference is never shown as zero.
 pub fn Notation.of(trial: Trial, unit: Str) -> Notation {
-  claim if trial.real_difference().digits(result.places).is_zero() { trial.real_score.is_zero() }
+  claim if trial.real_difference().digits(result.places_for(trial.real_difference())).is_zero() {
+    trial.real_score.is_zero()
+  }
+
+  if trial.comparison == :medians and trial.study.places <= usual_max_places {
+    return Notation { places: trial.study.places, keeps_halves: true, unit }
+  }
 
   (low, high) = trial.study.extent()
   spread = high.minus(low)
-  var places = min(trial.study.places, 4)  // A spreadsheet's formula may have written sixteen.
+  var places = min(trial.study.places, usual_max_places)
   while places < trial.study.places + 2
       and Fraction.whole(spread.digits(places)).is_below(Fraction.of(200)) {
     places += 1
@@ -21,7 +31,11 @@ pub fn Notation.of(trial: Trial, unit: Str) -> Notation {
 
   real = trial.real_difference()
   while real.sign() != 0 and real.digits(places).is_zero() { places += 1 }
-  Notation { places, unit }
+  Notation { places, keeps_halves: false, unit }
+}
+
+fn Notation.places_for(self, value: Fraction) -> Size {
+  if @keeps_halves and not value.fits(@places) { @places + 1 } else { @places }
 }
 
 pub fn number(value: Fraction, places: Size) -> Text { value.to_fixed(places).replace("-", "−") }
@@ -34,10 +48,12 @@ fn Notation.with_unit(self, digits: Str) -> Text {
   if @unit.is_empty() { digits } else { "{digits} {@unit}" }
 }
 
-pub fn Notation.amount(self, value: Fraction) -> Text { @with_unit(number(value, @places)) }
+pub fn Notation.amount(self, value: Fraction) -> Text {
+  @with_unit(number(value, @places_for(value)))
+}
 
 pub fn Notation.difference(self, value: Fraction) -> Text {
-  @with_unit(signed_number(value, @places))
+  @with_unit(signed_number(value, @places_for(value)))
 }
 
 pub fn Notation.axis_title(self, title: Str) -> Text {
@@ -104,11 +120,16 @@ pub fn conclusion(trial: Trial) -> Text { "{tally(trial)}. {verdict(trial)}" }
 
 pub fn summary(trial: Trial, notation: Notation) -> Text {
   study = trial.study
+  lead_in = match trial.comparison {
+    :averages => "averaging"
+    :medians => "with a median of"
+  }
+
   var lines = List<Text>()
   for group in Group.all {
     size = study.design.size_of(group).with_noun("measurement", "measurements")
-    average = trial.center(deals.real_deal(study.design), group)
-    lines.push("{study.name_of(group)}: {size}, averaging {notation.amount(average)}.")
+    center = trial.center(deals.real_deal(study.design), group)
+    lines.push("{study.name_of(group)}: {size}, {lead_in} {notation.amount(center)}.")
   }
 
   lines.push("The real difference is {notation.difference(trial.real_difference())}.")
