@@ -39,6 +39,8 @@ None.
   averages are.
 - Wherever the upper card comes to rest, the measurements that make each median are ringed: one in an
   odd group and two in an even one, even among repeats. No ring shows while measurements change lanes.
+  Where dots overlap, a ringed one is drawn on top, and if the middle two are equal, the first and the
+  last of those repeats are ringed, so that the rings stay apart.
 - The quartiles are the medians of a real group's lower and upper halves, and an odd group's middle
   measurement is in neither. A measurement is far out if it's beyond a quartile by more than three times
   the distance between them. A group has none if it has fewer than six measurements, or equal quartiles.

@@ -21,6 +21,8 @@ const max_labeled_width = 84.0
 // A chip stands for one measurement. They're stacked up to `rows` deep, `pitch` apart.
 pub data ChipShape { width: F64, height: F64, rows: Int, pitch: F64, is_labeled: Bool }
 
+pub fn ChipShape.overlaps(self) -> Bool { @pitch < @height }
+
 pub data Lanes { axis: Axis, xs: List<F64>, labels: List<Text>, chip: ChipShape }
 
 // Returns the y that's this far from the middle, on a group's side.

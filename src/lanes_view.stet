@@ -4,6 +4,7 @@ import ./deals
 import ./drawing { px }
 import ./lanes { Lanes, inner_edge, middle, outer_edge, y_at }
 import ./pile { Point }
+import ./ranking
 import ./study { Group }
 import ./timeline { Span }
 import ./trial { Trial }
@@ -13,8 +14,27 @@ pub data Readout { x: F64, text: Text }
 
 pub fn Readout.label_x(self) -> F64 { drawing.pill_middle(@text, @x) }
 
-// Where everything is for one deal.
-pub data Scene { chips: List<Point>, first: Readout, second: Readout, gap: Readout }
+// Where everything is for one deal. `ringed` says which chips make the medians.
+pub data Scene {
+  chips: List<Point>,
+  ringed: List<Size>,
+  first: Readout,
+  second: Readout,
+  gap: Readout,
+}
+
+// Returns the chips that make a group's median. Where chips overlap, the rings of two neighboring
+// repeats would look like one, so the first and the last of those repeats stand in for them.
+fn middle_chips(trial: Trial, lanes: Lanes, deal: [Group], group: Group) -> List<Size> {
+  (values, lineup) = (trial.study.values, ranking.members(trial.lineup, deal, group))
+  central = ranking.middle(lineup)
+  if lanes.chip.overlaps() and central is [low, high] and values[low] == values[high] {
+    repeats = lineup.filter(at => values[at] == values[low])
+    return [repeats[0], repeats[repeats.size - 1]]
+  }
+
+  central
+}
 
 pub fn Scene.of(trial: Trial, lanes: Lanes, notation: Notation, deal: [Group]) -> Scene {
   (first, second) = (trial.center(deal, :first), trial.center(deal, :second))
@@ -27,6 +47,10 @@ pub fn Scene.of(trial: Trial, lanes: Lanes, notation: Notation, deal: [Group]) -
   fits = on_right + clearance < drawing.width - 24.0
   Scene {
     chips: lanes.place(deal),
+    ringed: match trial.comparison {
+      :averages => []
+      :medians => Group.all.flat_map(group => middle_chips(trial, lanes, deal, group))
+    },
     first: Readout { x: first_x, text: "{trial.comparison.noun} {notation.amount(first)}" },
     second: Readout { x: second_x, text: "{trial.comparison.noun} {notation.amount(second)}" },
     gap: Readout { x: if fits { on_right } else { min(first_x, second_x) - clearance }, text },
@@ -66,6 +90,22 @@ fn chip(lanes: Lanes, at: Size, origin: Group, before: Point, center: Point) -> 
 
   if before.y == center.y { return "<g class='chip {origin.name}'>{shape}</g>\n" }
   "<g class='chip {origin.name} hop' style='--dy:{px(before.y - center.y)}px'>{shape}</g>\n"
+}
+
+// A ring goes around the outside of its chip. Where that may be buried under others, the ring is
+// filled with its color.
+fn ring(lanes: Lanes, origin: Group, center: Point) -> Html {
+  thickness = min(2.0, lanes.chip.height / 5.0)
+  (width, height) = (lanes.chip.width + thickness / 2.0, lanes.chip.height + thickness / 2.0)
+  class = if lanes.chip.overlaps() { "ring {origin.name}" } else { "ring" }
+  "<rect class='{class}' x='{px(center.x - width / 2.0)}' y='{px(center.y - height / 2.0)}' width='{px(width)}' height='{px(height)}' rx='{px(height / 2.0)}' fill='none' stroke='#111827' stroke-width='{px(thickness)}'/>\n"
+}
+
+// The rings wait for the chips to land, which style.html gives 35% of the motion.
+fn rings(lanes: Lanes, origins: [Group], before: Scene, after: Scene, motion: Span) -> Html {
+  drawn = Html.join(after.ringed.map(at => ring(lanes, origins[at], after.chips[at])))
+  if after.ringed.is_empty() or before.chips == after.chips { return drawn }
+  drawing.from(motion.start + (motion.length * 35).ceil_div(100), drawn)
 }
 
 // The line between two partners. Scaling it vertically keeps its ends on both chips as they move.
@@ -123,10 +163,12 @@ pub fn draw(trial: Trial, lanes: Lanes, before: Scene, after: Scene, motion: Spa
     }
   }
 
-  for at, origin in deals.real_deal(design) {
+  origins = deals.real_deal(design)
+  for at, origin in origins {
     parts.push(chip(lanes, at, origin, before.chips[at], after.chips[at]))
   }
 
+  parts.push(rings(lanes, origins, before, after, motion))
   parts.push(gap_bar(before, after))
   parts.push(readout(before.first, after.first, y_at(:first, 24.0), "first"))
   parts.push(readout(before.second, after.second, y_at(:second, 24.0), "second"))

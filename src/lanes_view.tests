@@ -113,6 +113,67 @@ test "each scene shows the medians of its own lanes, and their difference, with 
   }
 }
 
+// Returns the chips that have a ring around them. Each ring has to go around exactly one.
+fn ringed_in(scene: Element) -> List<Size> {
+  boxes = scene.all("chip").map(chip => chip.children[0])
+  scene.all("ring").map(ring => {
+    (x, y) = ring.center()
+    [at] = List
+        .filled_by(boxes.size, at => Size(at))
+        .filter(at => is_near(boxes[at].center().0, x) and is_near(boxes[at].center().1, y))
+      else panic("a ring is centered on one chip")
+    for side in ["width", "height"] {
+      expect 0.0 <= ring.number(side) - ring.number("stroke-width") - boxes[at].number(side) < 1.0
+    }
+
+    at
+  })
+}
+
+fn expect_medians_ringed(svg: Element, values: [F64]) {
+  lanes = svg.all("lane")
+  for scene in svg.all("scene") {
+    (ringed, centers) = (ringed_in(scene), chip_centers(scene))
+    expect Set.of(ringed).size == ringed.size
+    for lane in lanes {
+      expect ringed.filter(at => lane.spans_y(centers[at].1)).map(at => values[at])
+        == lane_middle(lane, scene, values)
+    }
+  }
+}
+
+test "each scene rings its medians' measurements, without covering them" (
+  firsts: Sample,
+  seconds: Sample,
+  is_paired: Bool,
+) {
+  (svg, values) = view_of(firsts, seconds, is_paired, :medians)
+  expect_medians_ringed(svg, values)
+  expect svg.all("ring").all(it => it.tag.get("class") == "ring" and it.tag.get("fill") == "none")
+}
+
+test "among repeats, the rings are on the middle of the stack" {
+  (svg, _) = view_of([3, 3, 3, 3], [3, 3, 3, 3, 3], false, :medians)
+  expect ringed_in(svg.all("scene")[0]) == [1, 2, 6]
+}
+
+test "in a crowd of repeats, the rings keep apart and show their measurements' colors" {
+  (firsts, seconds) = (List.filled(50, 1) + List.filled(10, 0), List.filled(41, 1))
+  svg = view(trial_of(tenths(firsts), tenths(seconds), limit: 3, comparison: :medians))
+  expect_medians_ringed(svg, (firsts + seconds).map(value => F64(value) / 10.0))
+  for scene in svg.all("scene") {
+    rings = scene.all("ring")
+    expect (rings[0].number("y") - rings[1].number("y")).abs() > 2.0 * rings[0].number("height")
+    for which, at in ringed_in(scene) {
+      expect viewer.has_class(rings[which].tag, if at < firsts.size { "first" } else { "second" })
+    }
+  }
+}
+
+test "averages have no rings" {
+  expect view_of([1, 2, 3], [4, 5], false).0.all("ring").is_empty()
+}
+
 // Where a sliding line or label ends up.
 fn final_x(slide: Element) -> F64 {
   if slide.all("average") is [line] { return line.path()[0] }
