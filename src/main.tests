@@ -87,20 +87,47 @@ test "the options choose the shuffles, and which of them count" with scenarios {
 const bad_flight =
   "Long,Short\n2.70,2.21\n2.58,1.86\n2.64,2.12\n2.81,2.36\n2.49,5.90\n2.97,2.13\n,2.30\n"
 
-test "one bad flight ruins the averages, but not the medians, however bad it is" with scenarios {
-  study = bad_flight.replace("5.90", each("5.90", "590"))
+test "one bad flight doesn't move the medians, however bad it is" with scenarios {
+  (typed, written) = each(("5.90", "5.90"), ("590", "590.00"))
+  study = bad_flight.replace("5.90", typed)
   with_tool(() => {
-    expect run_command("", input: bad_flight).stderr.contains("1,716 of 1,716 shuffles (100%)")
     ran = run_command("--compare medians --unit s", input: study)
     expect ran.exit_code == 0 and ran.stderr == """
       Long: 6 measurements, with a median of 2.67 s.
       Short: 7 measurements, with a median of 2.21 s.
+      Far out in Short: {written} s. Check for a mistake.
       The real difference is +0.46 s.
       All 1,716 possible arrangements, once each.
       A shuffle counts if its difference is at least as big as the real one, either way. Ties count too.
       69 of 1,716 shuffles (4.0%) are at least as extreme. Luck alone seldom does this.
 
       """
+  })
+}
+
+test "a bad flight is pointed out, and still ruins the averages" with scenarios {
+  with_tool(() => {
+    ran = run_command("--unit s", input: bad_flight)
+    expect ran.exit_code == 0
+      and ran.stderr.lines()[..4] == [
+        "Long: 6 measurements, averaging 2.698 s.",
+        "Short: 7 measurements, averaging 2.697 s.",
+        "Far out in Short: 5.90 s. Check for a mistake.",
+        "The real difference is +0.001 s.",
+      ]
+    expect ran.stderr.contains("1,716 of 1,716 shuffles (100%)")
+  })
+}
+
+test "a group's far-out measurements come straight after it" with scenarios {
+  rows = "10,25\n11,11\n12,12\n13,13\n14,1\n23,14\n,13\n,12\n"
+  with_tool(() => {
+    lines = run_command("", input: "Long,Short\n{rows}").stderr.lines().map(it => "{it}")
+    expect lines.size == 7 and lines[2] == "Far out in Short: 1, 25. Check for a mistake."
+
+    both = run_command("", input: "Long,Short\n{rows.replace("23", "24")}").stderr
+    expect both.lines()[1] == "Far out in Long: 24. Check for a mistake."
+    expect both.lines()[3] == lines[2]
   })
 }
 
@@ -117,6 +144,7 @@ test "medians go with tails, repeats and pairs, and keep their halves" with scen
   with_tool(() => {
     ran = run_command("--compare medians {options}", input: "Long,Short\n{rows}")
     expect ran.exit_code == 0 and ran.stderr.contains(expected)
+    expect not ran.stderr.contains("Far out")
   })
 }
 

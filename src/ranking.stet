@@ -44,3 +44,21 @@ pub fn double_median(values: [Integer], lineup: [Size]) -> Integer {
   central = middle(lineup)
   values[central[0]].add(values[central[central.size - 1]])
 }
+
+// Returns those that are beyond a quartile by over three times the distance between the quartiles.
+pub fn far_out(values: [Integer], lineup: [Size]) -> Lineup {
+  if lineup.size < 6 { return [] }
+
+  // All of these are doubled.
+  half = lineup.size / 2
+  lower = double_median(values, lineup[..half])
+  upper = double_median(values, lineup[lineup.size - half..])
+  reach = upper.sub(lower).mul_int(3)
+  if reach.is_zero() { return [] }
+
+  (low, high) = (lower.sub(reach), upper.add(reach))
+  lineup.filter(at => {
+    doubled = values[at].mul_int(2)
+    doubled.compare(low) < 0 or doubled.compare(high) > 0
+  })
+}

@@ -1,6 +1,7 @@
 // Puts a trial into words, for the picture and the terminal alike.
 import ./deals
 import ./fraction { Fraction }
+import ./ranking
 import ./study { Group }
 import ./trial { Tail, Trial }
 
@@ -118,6 +119,28 @@ fn verdict(trial: Trial) -> Str {
 
 pub fn conclusion(trial: Trial) -> Text { "{tally(trial)}. {verdict(trial)}" }
 
+const max_listed = 5
+
+// Points out a real group's far-out measurements, if it has any.
+fn far_out_line(trial: Trial, notation: Notation, group: Group) -> Text? {
+  study = trial.study
+  real_group = ranking.members(trial.lineup, deals.real_deal(study.design), group)
+  far = ranking.far_out(study.values, real_group)
+  if far.is_empty() { return none }
+
+  listed = far.first_items(max_listed).map(at => {
+    notation.with_unit(number(Fraction.decimal(study.values[at], study.places), study.places))
+  })
+
+  rest = if far.size > max_listed {
+    " and {(far.size - max_listed).with_commas()} more"
+  } else {
+    ""
+  }
+
+  "Far out in {study.name_of(group)}: {listed.join(", ")}{rest}. Check for a mistake."
+}
+
 pub fn summary(trial: Trial, notation: Notation) -> Text {
   study = trial.study
   lead_in = match trial.comparison {
@@ -130,6 +153,7 @@ pub fn summary(trial: Trial, notation: Notation) -> Text {
     size = study.design.size_of(group).with_noun("measurement", "measurements")
     center = trial.center(deals.real_deal(study.design), group)
     lines.push("{study.name_of(group)}: {size}, {lead_in} {notation.amount(center)}.")
+    if far_out_line(trial, notation, group) is some(line) { lines.push(line) }
   }
 
   lines.push("The real difference is {notation.difference(trial.real_difference())}.")

@@ -1,4 +1,5 @@
 import ./helpers { trial_of }
+import ./trial { Comparison }
 
 expect percentage(0, 5000) == "0%"
 expect percentage(1, 5000) == "under 0.1%"
@@ -57,6 +58,26 @@ test "medians are written in full, up to measurements of four decimals" {
 test "medians of finer measurements are rounded, but a real difference never to zero" {
   expect written_medians("1.33333", "0") == "1.3333 0.0000 +1.3333"
   expect written_medians("0 1.00001", "0 1") == "0.50001 0.50000 +0.00001"
+}
+
+fn far_out_lines(firsts: Str, seconds: Str) -> List<Text> {
+  found = trial_of(firsts, seconds, limit: 1, comparison: each(Comparison.all))
+  summary(found, Notation.of(found, "s")).lines().filter_map(line => {
+    (try line.strip_prefix("Far out in ")).strip_suffix(". Check for a mistake.").map(it => "{it}")
+  })
+}
+
+test "each group is judged alone, and written as precisely as the finest measurement" {
+  expect far_out_lines("1 2 3 4 5 -100", "100 101 102 103 104 3.000001")
+    == ["A: −100.000000 s", "B: 3.000001 s"]
+  expect far_out_lines("1 2 3 4 5 6", "1000") == []
+}
+
+test "five far-out measurements are listed from low to high, and the rest are counted" {
+  usual = "1 2 ".repeat(20)
+  expect far_out_lines("90 70 {usual} -8 70 100", "1") == ["A: −8 s, 70 s, 70 s, 90 s, 100 s"]
+  expect far_out_lines("90 70 {usual} -8 70 100 9", "1")
+    == ["A: −8 s, 9 s, 70 s, 70 s, 90 s and 1 more"]
 }
 
 expect criterion(:higher).contains("as high as") and criterion(:lower).contains("as low as")
