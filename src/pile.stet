@@ -26,7 +26,13 @@ pub data Pile { axis: Axis, diameter: F64, dots: List<Point> }
 type Steps { counts: List<Integer>, size: Fraction, direction: F64 }
 
 // The dots of a bin are stacked in rows of `columns`.
-type Packing { bins: List<Int>, bin_width: F64, is_one_step: Bool, columns: Int, diameter: F64 }
+type Packing {
+  steps_per_bin: Integer,
+  bin_width: F64,
+  is_one_step: Bool,
+  columns: Int,
+  diameter: F64,
+}
 
 // Zero is in the middle, and the real difference always fits.
 fn axis_for(trial: Trial) -> Axis {
@@ -114,18 +120,20 @@ fn largest_dot(width: F64, columns: Int, count: Int) -> F64 {
   min(max_diameter, min(width / F64(columns), height / F64(count.ceil_div(columns))))
 }
 
-// Packs the dots in bins of about `target` pixels, or of one step if that's wider.
-fn pack(steps: Steps, axis: Axis, target: Fraction) -> Packing {
-  claim result.bins.size == steps.counts.size
+fn bin_of(count: Integer, steps_per_bin: Integer) -> Int {
+  floor_divide(count, steps_per_bin).to_int() else panic("the axis holds few bins")
+}
 
+// Packs the dots in bins of about `target` pixels, or of one step if that's wider. `ties` has the
+// number of dots at each count of steps.
+fn pack(steps: Steps, ties: Map<Integer, Int>, axis: Axis, target: Fraction) -> Packing {
   fitting = axis.amount(target).over(steps.size).rounded(:floor)
   steps_per_bin = if fitting.is_zero() { Integer.from_int(1) } else { fitting }
-  bins = steps.counts.map(count => {
-    floor_divide(count, steps_per_bin).to_int() else panic("the axis holds few bins")
-  })
+  var sizes = Map<Int, Int>()
+  for count, dots in ties { sizes.get_or_insert(bin_of(count, steps_per_bin), 0) += dots }
 
   bin_width = axis.length(steps.size.times(Fraction.whole(steps_per_bin)))
-  fullest = 1 + (places_in(bins).max() else panic("there's a shuffle"))
+  fullest = sizes.values().max() else panic("there's a shuffle")
 
   var columns = 1, diameter = largest_dot(bin_width, 1, fullest)
   block_width = min(0.9 * bin_width, max_block_width)
@@ -134,7 +142,7 @@ fn pack(steps: Steps, axis: Axis, target: Fraction) -> Packing {
     if fitted > diameter { (columns, diameter) = (more, fitted) }
   }
 
-  Packing { bins, bin_width, is_one_step: steps_per_bin.to_int() == 1, columns, diameter }
+  Packing { steps_per_bin, bin_width, is_one_step: steps_per_bin.to_int() == 1, columns, diameter }
 }
 
 // Larger dots are better. But a wide bin of unequal scores blurs where each belongs, so its dots
@@ -144,14 +152,16 @@ fn Packing.merit(self) -> F64 {
 }
 
 fn best_packing(steps: Steps, axis: Axis) -> Packing {
-  claim result.bins.size == steps.counts.size
+  // Medians tie in great numbers, which makes for small dots, and so for many widths to try.
+  var ties = Map<Integer, Int>()
+  for count in steps.counts { ties.increment(count) }
 
   var hundredths = 2400
-  var best = pack(steps, axis, Fraction.of(hundredths, 100))
+  var best = pack(steps, ties, axis, Fraction.of(hundredths, 100))
   var is_finest = best.is_one_step
   while not is_finest and F64(hundredths) / 100.0 > best.merit() and hundredths > 10 {
     hundredths = hundredths * 9 / 10
-    narrower = pack(steps, axis, Fraction.of(hundredths, 100))
+    narrower = pack(steps, ties, axis, Fraction.of(hundredths, 100))
     is_finest = narrower.is_one_step
     if narrower.merit() > best.merit() { best = narrower }
   }
@@ -219,7 +229,8 @@ pub fn Pile.of(trial: Trial) -> Pile {
 
   axis = axis_for(trial)
   steps = steps_of(trial)
-  Packing { bins: even_bins, bin_width, columns, diameter, .. } = best_packing(steps, axis)
+  Packing { steps_per_bin, bin_width, columns, diameter, .. } = best_packing(steps, axis)
+  even_bins = steps.counts.map(count => bin_of(count, steps_per_bin))
   bins = split_at_mirror(even_bins, sides_of(trial))
   real_x = axis.x(trial.real_difference())
   first_middle = (bin_width - axis.length(steps.size)) / 2.0

@@ -34,3 +34,17 @@ awk 'BEGIN { print "A,B\n2.5,250\n2.3,\n2.3,"; for (i = 0; i < 400; i++) print "
 [ "$(count dot)" = 395000 ]
 no_circles_overlap
 just_red_dots_are_shaded
+
+# Medians of ten thousand measurements.
+"$PROGRAM" many.csv --compare medians -o out.svg 2> summary
+[ "$(count dot)" = 2000 ]
+no_circles_overlap
+just_red_dots_are_shaded
+
+# Pairs that all differ alike have many differences of medians, which tie in great numbers.
+awk 'BEGIN { print "A,B"; for (i = 0; i < 17; i++) printf "%.4f,%.4f\n", 8 + sin(i), 3 + sin(i) }' > alike.csv
+"$PROGRAM" alike.csv --paired --compare medians -n 131072 -o out.svg 2> summary
+grep -q '^2 of 131,072 shuffles' summary
+[ "$(count dot)" = 131072 ]
+no_circles_overlap
+just_red_dots_are_shaded
