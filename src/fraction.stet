@@ -14,6 +14,25 @@ pub spec fn Fraction.is_difference_of(self, first: Fraction, second: Fraction) -
       * @bottom.value()
 }
 
+// Whether it has no more than this many decimals.
+pub spec fn Fraction.is_exact_to(self, places: Int) -> Bool {
+  (@top.value() * big.power(10, places)) % @bottom.value() == 0
+}
+
+// Whether it's this many halves of the last of these decimals.
+pub spec fn Fraction.is_halves(self, halves: Int, places: Int) -> Bool {
+  2 * @top.value() * big.power(10, places) == halves * @bottom.value()
+}
+
+pub proof fn half_takes_one_more_place(value: Fraction, halves: Int, places: Size) {
+  claim if value.is_halves(halves, places) { value.is_exact_to(places + 1) }
+
+  prove big.power(10, places + 1) == 10 * big.power(10, places)
+  prove if value.is_halves(halves, places) {
+    value.top.value() * big.power(10, places + 1) == (5 * halves) * value.bottom.value()
+  }
+}
+
 pub fn Fraction.of(top: Int, bottom: Int = 1) -> Fraction {
   Fraction { top: Integer.from_int(top), bottom: Integer.from_int(bottom) }
 }
@@ -71,12 +90,17 @@ pub fn Fraction.digits(self, places: Size) -> Integer {
   // No other whole number is nearer.
   claim 2 * (result.value() * @bottom.value() - @top.value() * big.power(10, places)).abs()
     <= @bottom.value()
+  claim if @is_exact_to(places) {
+    result.value() * @bottom.value() == @top.value() * big.power(10, places)
+  }
 
   Fraction { top: @top.mul(power_of_ten(places)), bottom: @bottom }.rounded(:half_up)
 }
 
 // Whether this many places are enough to write it without rounding.
 pub fn Fraction.fits(self, places: Size) -> Bool {
+  claim result == @is_exact_to(places)
+
   @digits(places).mul(@bottom).compare(@top.mul(power_of_ten(places))) == 0
 }
 

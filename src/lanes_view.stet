@@ -17,7 +17,7 @@ pub fn Readout.label_x(self) -> F64 { drawing.pill_middle(@text, @x) }
 // Where everything is for one deal. `ringed` says which chips make the medians.
 pub data Scene {
   chips: List<Point>,
-  ringed: List<Size>,
+  ringed: List<Int>,
   first: Readout,
   second: Readout,
   gap: Readout,
@@ -25,7 +25,7 @@ pub data Scene {
 
 // Returns the chips that make a group's median. Where chips overlap, the rings of two neighboring
 // repeats would look like one, so the first and the last of those repeats stand in for them.
-fn middle_chips(trial: Trial, lanes: Lanes, deal: [Group], group: Group) -> List<Size> {
+fn middle_chips(trial: Trial, lanes: Lanes, deal: [Group], group: Group) -> List<Int> {
   (values, lineup) = (trial.study.values, ranking.members(trial.lineup, deal, group))
   central = ranking.middle(lineup)
   if lanes.chip.overlaps() and central is [low, high] and values[low] == values[high] {

@@ -68,10 +68,12 @@ fn total(values: [Integer], deal: [Group], group: Group) -> Integer {
   sum
 }
 
-fn score_of(study: Study, lineup: [Size], comparison: Comparison, deal: [Group]) -> Integer {
-  proved require deals.is_fair(deal, study.design)
+fn score_of(study: Study, lineup: [Int], comparison: Comparison, deal: [Group]) -> Integer {
+  proved require deals.is_fair(deal, study.design), ranking.is_full_lineup(lineup, study.values)
   claim result.value() == exact_score(study, comparison, deal)
 
+  proof ranking.members_are_sorted(study.values, lineup, deal, :first)
+  proof ranking.members_are_sorted(study.values, lineup, deal, :second)
   match comparison {
     :averages => total(study.values, deal, :first)
       .mul_int(study.design.second_size)
@@ -100,6 +102,7 @@ pub fn run(
 ) -> Trial {
   proved require min(deals.fair_deal_count(study.design), limit) <= 1_000_000
   claim result.study == study and result.comparison == comparison and result.tail == tail
+  claim ranking.is_full_lineup(result.lineup, study.values)
   claim result.real_score.value() == exact_score(study, comparison, deals.real_deal(study.design))
   claim every shuffle in result.shuffles {
     deals.is_fair(shuffle.deal, study.design)
@@ -147,13 +150,15 @@ pub fn Trial.center(self, deal: [Group], group: Group) -> Fraction {
         exact_total(@study.values, deal, group),
         deal.count_of(group) * big.power(10, @study.places),
       )
-      :medians => result.has_parts(
-        exact_double_median(sorted_group(@study.values, deal, group)),
-        2 * big.power(10, @study.places),
-      )
+      :medians => not ranking.is_full_lineup(@lineup, @study.values)
+        or result.has_parts(
+          exact_double_median(sorted_group(@study.values, deal, group)),
+          2 * big.power(10, @study.places),
+        )
     }
   }
 
+  proof ranking.members_are_sorted(@study.values, @lineup, deal, group)
   (top, count) = match @comparison {
     :averages => (total(@study.values, deal, group), Int(@study.design.size_of(group)))
     :medians => (double_median(@study.values, members(@lineup, deal, group)), 2)
@@ -189,6 +194,7 @@ pub fn Trial.real_difference(self) -> Fraction {
 // Dots are placed and judged by their scores, while the class is shown averages or medians. The two
 // agree.
 pub proof fn score_stands_for_centers(trial: Trial, deal: Deal, score: Integer) {
+  require ranking.is_full_lineup(trial.lineup, trial.study.values)
   require deals.is_fair(deal, trial.study.design),
     score.value() == exact_score(trial.study, trial.comparison, deal)
   claim if trial.center(deal, :first) returns first {
@@ -196,4 +202,32 @@ pub proof fn score_stands_for_centers(trial: Trial, deal: Deal, score: Integer) 
       trial.difference(score).is_difference_of(first, second)
     }
   }
+
+  match trial.comparison {
+    :averages => prove if trial.center(deal, :first) returns first {
+      if trial.center(deal, :second) returns second {
+        trial.difference(score).is_difference_of(first, second)
+      }
+    }
+    :medians => prove if trial.center(deal, :first) returns first {
+      if trial.center(deal, :second) returns second {
+        trial.difference(score)
+            .has_parts(first.top.value() - second.top.value(), first.bottom.value())
+          and first.bottom.value() == second.bottom.value()
+      }
+    }
+  }
+}
+
+// With three in each group, it makes no difference to any score how far out the furthest
+// measurement is.
+pub proof fn medians_ignore_how_far_out(study: Study, moved: Study, at: Size, deal: Deal) {
+  require deals.is_fair(deal, study.design),
+    study.design.first_size >= 3,
+    study.design.second_size >= 3
+  require ranking.is_pushed_out(study.values, moved.values, at)
+  claim exact_score(moved, :medians, deal) == exact_score(study, :medians, deal)
+
+  ranking.median_stays(study.values, moved.values, at, deal, :first)
+  ranking.median_stays(study.values, moved.values, at, deal, :second)
 }

@@ -14,11 +14,19 @@ const usual_max_places = 4  // A spreadsheet's formula may have written sixteen.
 // Medians are written in full, so that they can be checked by hand. What's rounded gets enough
 // places for the measurements' spread, and a real difference is never shown as zero.
 pub fn Notation.of(trial: Trial, unit: Str) -> Notation {
-  claim if trial.real_difference().digits(result.places_for(trial.real_difference())).is_zero() {
-    trial.real_score.is_zero()
+  claim if result.places_for(trial.real_difference()) returns places {
+    if trial.real_difference().digits(places) returns digits {
+      if digits.is_zero() { trial.real_score.is_zero() }
+    }
   }
 
+  claim if trial.comparison == :medians and trial.study.places <= 4 {
+    result.keeps_halves and result.places == trial.study.places
+  }
+
+  real = trial.real_difference()
   if trial.comparison == :medians and trial.study.places <= usual_max_places {
+    prove real.is_halves(trial.real_score.value(), trial.study.places)
     return Notation { places: trial.study.places, keeps_halves: true, unit }
   }
 
@@ -30,12 +38,18 @@ pub fn Notation.of(trial: Trial, unit: Str) -> Notation {
     places += 1
   }
 
-  real = trial.real_difference()
   while real.sign() != 0 and real.digits(places).is_zero() { places += 1 }
   Notation { places, keeps_halves: false, unit }
 }
 
 fn Notation.places_for(self, value: Fraction) -> Size {
+  // No whole number of halves is rounded.
+  claim every halves: Int {
+    if @keeps_halves and value.is_halves(halves, @places) { value.is_exact_to(result) }
+  } by {
+    fraction.half_takes_one_more_place(value, halves, @places)
+  }
+
   if @keeps_halves and not value.fits(@places) { @places + 1 } else { @places }
 }
 
