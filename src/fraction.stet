@@ -24,15 +24,6 @@ pub spec fn Fraction.is_halves(self, halves: Int, places: Int) -> Bool {
   2 * @top.value() * big.power(10, places) == halves * @bottom.value()
 }
 
-pub proof fn half_takes_one_more_place(value: Fraction, halves: Int, places: Size) {
-  claim if value.is_halves(halves, places) { value.is_exact_to(places + 1) }
-
-  prove big.power(10, places + 1) == 10 * big.power(10, places)
-  prove if value.is_halves(halves, places) {
-    value.top.value() * big.power(10, places + 1) == (5 * halves) * value.bottom.value()
-  }
-}
-
 pub fn Fraction.of(top: Int, bottom: Int = 1) -> Fraction {
   Fraction { top: Integer.from_int(top), bottom: Integer.from_int(bottom) }
 }

@@ -71,17 +71,9 @@ pub proof fn members_are_sorted(values: [Integer], lineup: [Int], deal: [Group],
   }
 
   if is_full_lineup(lineup, values) {
-    all = range_list(0, values.size)
-    (lined_up, as_written) =
-      (lineup.filter(at => deal.get(at) == group), all.filter(at => deal.get(at) == group))
-    permutation_filter(lineup, all, at => deal.get(at) == group)
-    permutation_map(lined_up, as_written, at => value_at(values, at))
+    lined_up = lineup.filter(at => deal.get(at) == group)
+    permutation_filter(lineup, range_list(0, values.size), at => deal.get(at) == group)
     prove lined_up.sorted((one, other) => value_at(values, one) < value_at(values, other))
-    permutation_transitive(
-      values_along(values, lined_up),
-      values_along(values, as_written),
-      sorted_group(values, deal, group),
-    )
     permutation_sorted(
       values_along(values, lined_up),
       sorted_group(values, deal, group),

@@ -22,8 +22,6 @@ proof fn largest_stays_last(numbers: [Int], at: Int, larger: Int) {
     == ascending(numbers).with_item_at(numbers.size - 1, larger)
 
   (sorted, changed) = (ascending(numbers), numbers.with_item_at(at, larger))
-  permutation_has_same_items(numbers, sorted)
-  permutation_has_same_items(sorted, numbers)
   prove sorted[numbers.size - 1] == numbers[at]
   prove is_permutation(changed, sorted.with_item_at(numbers.size - 1, larger))
   permutation_sorted(
@@ -40,8 +38,6 @@ proof fn smallest_stays_first(numbers: [Int], at: Int, smaller: Int) {
   claim ascending(numbers.with_item_at(at, smaller)) == ascending(numbers).with_item_at(0, smaller)
 
   (sorted, changed) = (ascending(numbers), numbers.with_item_at(at, smaller))
-  permutation_has_same_items(numbers, sorted)
-  permutation_has_same_items(sorted, numbers)
   prove sorted[0] == numbers[at]
   prove is_permutation(changed, sorted.with_item_at(0, smaller))
   permutation_sorted(
@@ -71,7 +67,6 @@ pub proof fn median_stays(
   positions_of(deal, group)
   dealt = range_list(0, values.size).filter(at => deal.get(at) == group)
   (before, after) = (values_along(values, dealt), values_along(moved, dealt))
-  prove every at in dealt { 0 <= at < values.size }
   if dealt.find(pushed) is some(place) {
     prove after == before.with_item_at(place, after[place])
     if after[place] > before[place] {

@@ -72,6 +72,7 @@ fn score_of(study: Study, lineup: [Int], comparison: Comparison, deal: [Group]) 
   proved require deals.is_fair(deal, study.design), ranking.is_full_lineup(lineup, study.values)
   claim result.value() == exact_score(study, comparison, deal)
 
+  // Both groups come out of the lineup in order.
   proof ranking.members_are_sorted(study.values, lineup, deal, :first)
   proof ranking.members_are_sorted(study.values, lineup, deal, :second)
   match comparison {
@@ -228,6 +229,7 @@ pub proof fn medians_ignore_how_far_out(study: Study, moved: Study, at: Size, de
   require ranking.is_pushed_out(study.values, moved.values, at)
   claim exact_score(moved, :medians, deal) == exact_score(study, :medians, deal)
 
+  // Neither group's median moves.
   ranking.median_stays(study.values, moved.values, at, deal, :first)
   ranking.median_stays(study.values, moved.values, at, deal, :second)
 }

@@ -46,8 +46,6 @@ fn Notation.places_for(self, value: Fraction) -> Size {
   // No whole number of halves is rounded.
   claim every halves: Int {
     if @keeps_halves and value.is_halves(halves, @places) { value.is_exact_to(result) }
-  } by {
-    fraction.half_takes_one_more_place(value, halves, @places)
   }
 
   if @keeps_halves and not value.fits(@places) { @places + 1 } else { @places }
