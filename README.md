@@ -30,14 +30,37 @@ No rule can always guess what a file meant, so there are three limits:
 | Option | What it does |
 |-|-|
 | `--paired` | Each row is a pair, whose measurements only swap with each other. |
+| `--compare averages\|medians` | What to compare, averages by default. A median is a group's middle measurement, or halfway between the middle two. Choose before you see the result. |
 | `-n`, `--shuffles N` | The most shuffles to make, 2,000 by default. If there are no more arrangements than that, each is tried once. Otherwise the shuffles are random, and the share is an estimate. A run makes at most 1,000,000, so it's refused if both `N` and the number of arrangements are above that. Many more dots than the default make the animation jerky. Each shuffle takes about 700 bytes of memory, and up to 2 more for each measurement. |
-| `--tail both\|higher\|lower` | Which differences count. They're the first average minus the second. Choose before you look at the data. |
+| `--tail both\|higher\|lower` | Which differences count. They're the first group's average or median minus the second's, for pairs too. Choose before you look at the data. |
 | `--seed N` | Gives other shuffles. The same seed always gives the same picture. |
 | `--unit`, `--title` | Label the picture. |
 | `-o`, `--out FILE` | Saves the SVG in place of printing it. |
 
 It exits with 1 for a mistake in the measurements, 2 for a wrong option, too many shuffles or a file
 that can't be read, and 3 if the picture can't be written.
+
+## One bad flight
+In examples/bad-flight.csv, a short-winged helicopter caught a draft and stayed up for 5.90 s. That
+pulls its group's average level with the other's, and all 1,716 shuffles count. It hardly moves the median:
+
+    tmp/main examples/bad-flight.csv --compare medians --unit s -o tmp/bad-flight.svg
+
+    Long: 6 measurements, with a median of 2.67 s.
+    Short: 7 measurements, with a median of 2.21 s.
+    Far out in Short: 5.90 s. Check for a mistake.
+    The real difference is +0.46 s.
+    All 1,716 possible arrangements, once each.
+    A shuffle counts if its difference is at least as big as the real one, either way. Ties count too.
+    69 of 1,716 shuffles (4.0%) are at least as extreme. Luck alone seldom does this.
+
+The picture rings the measurements that make each median. With either comparison, the summary points
+out any that are far from the rest of their group, by the rule in NOTES.md. They're still shuffled and
+counted like the others.
+
+Choose the comparison before you see the result, since trying both gives luck two chances. On clean
+data, medians need more measurements than averages do to show the same difference, especially for pairs
+or yes-and-no data.
 
 ## What's proved
 Each of these is about a run that finishes. None says that there's enough memory or time for it.
@@ -54,10 +77,18 @@ Each of these is about a run that finishes. None says that there's enough memory
 - **The limit.** No run makes more than 1,000,000 shuffles. One that's drawn has as many as `--shuffles`
   asked for, or as many as there are arrangements if that's fewer. The check for too many is exact. The
   refusal's exit code and words, and that it comes second to a mistake in the file, are only tested.
-- **Counting.** The averages and their difference are worked out with no rounding. A shuffle counts
-  exactly when its difference is at least as extreme as the real one, ties included, and the total is
-  the number that count.
+- **Counting.** The averages or medians of each shuffle's own groups, and their difference, are worked
+  out with no rounding. A shuffle counts exactly when its difference is at least as extreme as the real
+  one, ties included, and the total is the number that count. Every measurement takes part, far out or
+  not, and the shuffles and their order don't depend on the comparison.
+- **Medians and a bad flight.** With at least three measurements in each group, making the largest
+  measurement larger or the smallest smaller changes no arrangement's difference of medians, and so not
+  which shuffles count. The proof compares two studies that are written with equally many decimals.
+- **Far out.** Given a group in order of size, just the measurements that the rule calls far out are
+  picked. Handing it each real group, and the line in the summary, are only tested.
 - **Rounding.** Enough decimal places are chosen that a real difference only rounds to zero if it is.
+  With medians, and measurements of up to four decimals, enough are chosen for any number that's a whole
+  or a half in the measurements' last place. Writing the digits is only tested.
 - **The pile** has one dot for each shuffle, and no two dots of a bin get the same number in it. Turning
   those numbers into positions is only tested.
 - **Splitting a bin** at the dashed line leaves no bin with both colors, makes none fuller, and moves
@@ -77,14 +108,15 @@ tested.
 - The counts against a plain model, and against Fisher's answers for the tea tasting and for
   Darwin's maize.
 - The words, the rounded numbers and the verdict.
-- The finished SVG, read against its own number lines. Each scene shows its own shuffle's averages,
-  which slide from the last ones with their labels. Each shuffle has one circle, of the right color and
+- The finished SVG, read against its own number lines. Each scene shows its own shuffle's averages or
+  medians, which slide from the last ones with their labels. Each shuffle has one circle, of the right color and
   near its difference. The real difference and its mirror are marked at their values.
+- That the rings are on the measurements that make each median, whenever the upper card is at rest.
 - That the shading holds the center of every dot that counts and of no other, for every tail, and that
   its edge only leaves its line to go around a dot.
 - That no circles overlap, in piles of up to 1,000,000, and that rounding can't make smaller ones do so.
-- The timing, and that things really move. The animation has only been played in Chromium, and that
-  test is skipped where Chromium is missing.
+- The timing, and that things really move. The animation has only been played in Chromium, and those
+  tests are skipped where Chromium is missing.
 
 ## What's checked as it runs
 Indexes, overflow, and rules such as that a fraction's bottom is positive are checked wherever they
