@@ -1,7 +1,10 @@
 # Notes
 
 ## Open questions about the spec
-None.
+- With `--first` and `--second`, should a row that has more cells than the first row ever be refused?
+  The ticket ignores the other columns, but `Ann,2,41,2.18,` under `Student,Long,Short,Notes` would
+  then be read as 2 and 41, against rule 6. For now such a row is refused only where a stray comma may
+  have moved its measurements, as set out below.
 
 ## Rules that must always hold
 1. Every shuffle uses each of our measurements once, and leaves both groups the size they were.
@@ -19,10 +22,20 @@ None.
 10. With medians, and at least three measurements in each group, making the study's largest
     measurement larger or its smallest smaller never changes which shuffles count.
 11. A far-out measurement is only pointed out. It's shuffled and counted like any other.
+12. Picking two columns gives the same summary and picture as a file with just those two, in that order.
+13. Partners come from the same row, whether or not their columns were picked.
 
 ## Other rules
-- A file needs exactly two columns, and a first row that names them. A name can't be just a number,
-  since a file with no names would then lose a row. But `10 cm,5 cm` and `1.5 s,2 s` are rows of names.
+- A file needs exactly two columns, unless `--first` and `--second` pick two, and a first row that names
+  them. A group's name can't be just a number, since a file with no names would then lose a row. But
+  `10 cm,5 cm` and `1.5 s,2 s` are rows of names.
+- A picked name has to be that of exactly one column, in the first row that isn't wholly blank. Spaces are
+  tidied in both before they're compared, so a name of only spaces is empty. The rules below for blanks
+  and numbers then look only at the picked columns, but the whole file has to be well-formed CSV.
+- With picked columns and commas between cells, a row with more cells than the first row is refused if
+  a stray comma may have moved its measurements. That's when the cell after the rightmost picked column
+  is a number, and two neighbors up to there are both whole numbers (`2,41`) or both words (`Lee, Ann`).
+  Any other cells past the first row's end are ignored.
 - Commas, semicolons, tabs or bars separate cells. Blank rows are skipped, and so are blank cells,
   except that half a pair is refused.
 - A measurement is a plain decimal of any length, with no unit, exponent or thousands mark. Its
@@ -62,6 +75,7 @@ None.
   for a large study. It always shows the first three and the last.
 - Measurements show their values when there's room, and are otherwise plain dots. They keep the color
   of their real group.
-- A mistake in the measurements is reported first, then too many shuffles, and then a bad `--out`.
+- A wrong `--first` or `--second` is reported first (one alone, an empty name, or the same name twice),
+  then a mistake in the file, then too many shuffles, and then a bad `--out`.
 - `--out` never overwrites the input file, or any file that holds just what was read, which covers
   standard input. It can't know the source of input that a pipe has changed on the way.
