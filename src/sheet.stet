@@ -1,4 +1,5 @@
 // Reads a study from a spreadsheet's export: two columns, with a group's name at the top of each.
+// They're the file's only columns, or else are picked by those names.
 part sheet_spec
 
 import big { Integer }
@@ -14,10 +15,14 @@ pub type Problem =
   | bad_csv(csv.ParseError)
   | no_names(line: Size)
   | extra_column(line: Size)
+  | no_column(line: Size, missing: List<Text>, names: List<Text>)
+  | repeated_name(line: Size, name: Text)
   | not_a_number(line: Size, cell: Text)
   | unclear_mark(line: Size, cell: Text)
   | no_partner(line: Size)
   | empty_group(name: Text)
+
+fn quoted(names: [Text], between: Str) -> Text { names.map(name => "\"{name}\"").join(between) }
 
 pub fn Problem.message(self) -> Text {
   match self {
@@ -26,6 +31,8 @@ pub fn Problem.message(self) -> Text {
     :bad_csv(error) => "{error}"
     :no_names(line) => "line {line}: the first row has to name both groups in words, as in \"Long wings,Short wings\""
     :extra_column(line) => "line {line}: there are more than two columns"
+    :no_column(line, missing, names) => "line {line}: no column is named {quoted(missing, " or ")}, and the first row has {quoted(names, ", ")}"
+    :repeated_name(line, name) => "line {line}: more than one column is named \"{name}\""
     :not_a_number(line, cell) => "line {line}: \"{cell}\" isn't a plain number, such as 2.35"
     :unclear_mark(line, cell) => "line {line}: \"{cell}\" could have a thousands mark, so take the mark out if it is one, or else add a 0 at the end"
     :no_partner(line) => "line {line}: a pair needs a measurement in both columns"
@@ -38,6 +45,15 @@ type Numeral { digits: Integer, places: Size }
 
 // A row that isn't blank. Either of its cells may be empty.
 type Row { line: Size, first: Text, second: Text }
+
+// The names of the two groups' columns.
+pub data Picks { first: Text, second: Text }
+
+// The first row that isn't blank, with its cells tidied.
+type Header { line: Size, names: List<Text> }
+
+// Where the picked columns stand, counting from 0.
+type Columns { first: Size, second: Size }
 
 fn read_numeral(cell: Str, allows_comma: Bool) -> Numeral? {
   claim (result is not none) == is_numeral(cell, allows_comma)
@@ -70,6 +86,35 @@ fn tidy(cell: Str) -> Text {
   unicode.trim(cell).words().list().join(" ")
 }
 
+fn read_header(text: Str, separator: csv.Separator) -> Header {
+  var reader = csv.reader(text, separator)
+  while reader.next() catch error { fail Problem.bad_csv(error) } {
+    names = reader.row.map(cell => tidy(cell))
+    if names.any(name => not name.is_empty()) { return Header { line: reader.line, names } }
+  }
+
+  fail Problem.empty
+}
+
+fn Header.find(self, picks: Picks) -> Columns {
+  wanted: List<Text> = [picks.first, picks.second]
+  (some(first), some(second)) = (@names.find(picks.first), @names.find(picks.second)) else {
+    missing = wanted.filter(name => not @names.has(name))
+    fail Problem.no_column(@line, missing, @names.filter(name => not name.is_empty()))
+  }
+
+  for name in wanted {
+    if @names.count(other => other == name) > 1 { fail Problem.repeated_name(@line, name) }
+  }
+
+  Columns { first, second }
+}
+
+// Returns the record as it would be in a file with just these two columns.
+fn Columns.cut(self, record: [Text]) -> List<Text> {
+  [record.get(@first) else "", record.get(@second) else ""]
+}
+
 // Returns none for a blank row.
 fn read_row(record: [Text], line: Size) -> Row? {
   spec bytes = record.map(cell => cell.bytes)
@@ -85,7 +130,7 @@ fn read_row(record: [Text], line: Size) -> Row? {
   Row { line, first: cells[0], second: cells.get(1) else "" }
 }
 
-fn read_rows(text: Str, separator: csv.Separator) -> List<Row> {
+fn read_rows(text: Str, separator: csv.Separator, columns: Columns?) -> List<Row> {
   spec records = records_of(text, separator)
   claim succeeds == (is_csv(text, separator) and has_two_columns(records))
   claim if succeeds { contents(result) == filled_rows(records) }
@@ -106,7 +151,12 @@ fn read_rows(text: Str, separator: csv.Separator) -> List<Row> {
     invariant has_two_columns(records) == has_two_columns(rest)
     invariant filled_rows(records) == contents(rows) + filled_rows(rest)
 
-    if read_row(reader.row, reader.line) is some(row) { rows.push(row) }
+    found = match columns {
+      some(picked) => read_row(picked.cut(reader.row), reader.line)
+      none => read_row(reader.row, reader.line)
+    }
+
+    if found is some(row) { rows.push(row) }
   }
 
   rows
@@ -201,25 +251,22 @@ fn study_of(rows: [Row], allows_comma: Bool, is_paired: Bool) -> Study {
   }
 }
 
-fn read_separated(text: Str, separator: csv.Separator, is_paired: Bool) -> Study {
+fn read_separated(text: Str, separator: csv.Separator, is_paired: Bool, picks: Picks?) -> Study {
   claim succeeds == is_clear(text, separator, is_paired)
   claim if succeeds { is_reading(result, text, separator, is_paired) }
 
   allows_comma = separator == ';'  // Elsewhere, 1,500 could be fifteen hundred.
-  study_of(read_rows(text, separator), allows_comma, is_paired)
+  columns = picks.map(names => read_header(text, separator).find(names))
+  study_of(read_rows(text, separator, columns), allows_comma, is_paired)
 }
 
 // The comma is last, since it may also be part of a name or a number.
 const separators: List<csv.Separator> = [';', '\t', '|', ',']
 
 fn starts_with_names(text: Str, separator: csv.Separator) -> Bool {
-  var reader = csv.reader(text, separator)
-  while reader.next() catch _ { false } {
-    cells = reader.row.map(cell => tidy(cell)).filter(cell => not cell.is_empty())
-    if not cells.is_empty() { return cells.size == 2 and cells.all(cell => is_name(cell)) }
-  }
-
-  false
+  header = read_header(text, separator) catch _ { return false }
+  cells = header.names.filter(cell => not cell.is_empty())
+  cells.size == 2 and cells.all(cell => is_name(cell))
 }
 
 // Returns the separator that was probably meant, so that a mistake is reported on the right line.
@@ -229,7 +276,18 @@ fn likeliest_separator(text: Str) -> csv.Separator {
   }) else csv.guess_separator(text)
 }
 
-pub fn read(file: [u8], is_paired: Bool) -> Study {
+// The same for a sheet of any width. It's the one that finds both names, or else splits the first
+// row and is on the most lines. The library's guess would take "Long, s;Short, s" for three names.
+fn likeliest_separator_for(text: Str, picks: Picks) -> csv.Separator {
+  lines = text.lines()
+  separators.max_by(separator => {
+    names = read_header(text, separator).names catch _ { List<Text>() }
+    has_both = names.has(picks.first) and names.has(picks.second)
+    (has_both, names.size > 1, lines.count(line => line.has(separator)))
+  }) else panic("there are separators")
+}
+
+pub fn read(file: [u8], is_paired: Bool, picks: Picks? = none) -> Study {
   spec allowed = ",;\t|".bytes
   claim succeeds
     == (is_utf8(file) and any separator in allowed { is_clear(file, separator, is_paired) })
@@ -239,10 +297,16 @@ pub fn read(file: [u8], is_paired: Bool) -> Study {
 
   text = file.utf8() else fail Problem.not_text
 
-  // A wrong separator leaves the right one inside some cell, which then isn't a number.
+  // A wrong separator leaves the right one inside some cell, which then isn't a number, or isn't
+  // the name that was picked.
   for separator in separators {
-    return read_separated(text, separator, is_paired) catch _ { continue }
+    return read_separated(text, separator, is_paired, picks) catch _ { continue }
   }
 
-  read_separated(text, likeliest_separator(text), is_paired)
+  likeliest = match picks {
+    some(names) => likeliest_separator_for(text, names)
+    none => likeliest_separator(text)
+  }
+
+  read_separated(text, likeliest, is_paired, picks)
 }

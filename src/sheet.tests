@@ -1,3 +1,5 @@
+import random
+
 fn values_of(text: Str) -> Text {
   found = read(text, false)
   found.measurements().map(value => value.to_fixed(found.places)).join(" ")
@@ -152,8 +154,8 @@ fn Layout.cells(self, rows: [(Written?, Written?)]) -> List<(Text, Text)> {
   rows.map(((first, second)) => (@numeral(first), @numeral(second)))
 }
 
-fn problem_in(file: Str, is_paired: Bool) -> Problem? {
-  _ = read(file, is_paired) catch problem { return problem }
+fn problem_in(file: Str, is_paired: Bool, picks: Picks? = none) -> Problem? {
+  _ = read(file, is_paired, picks) catch problem { return problem }
   none
 }
 
@@ -199,4 +201,93 @@ test "a damaged file is read or refused" (position: u8, new_byte: u8?, is_paired
   at = Int(position) % file.size
   if new_byte is some(byte) { file[at] = byte } else { file.truncate(at) }
   _ = read(file, is_paired) catch problem { expect not problem.message().is_empty() }
+}
+
+// ## Picking two columns
+
+fn pick(file: Str, first: Str = "A", second: Str = "B", is_paired: Bool = false) -> Study {
+  read(file, is_paired, Picks { first, second })
+}
+
+expect pick("Who,B,,Who, A \nAnn,1,x,,2\nBo,3\n") == read("A,B\n2,1\n,3\n", false)
+expect pick(" \n,,\nWho,A,B\nAnn,1,2\nBo,,\nCy\n", is_paired: true) == read("A,B\n1,2\n", true)
+expect pick("A,B\n1.5,2.5,7\n1,2,windy\n") == read("A,B\n1.5,2.5\n1,2\n", false)
+expect pick("A,B,Notes; more|less\n1,2,a;3|4\n") == read("A,B\n1,2\n", false)
+
+// Only the picked columns can suggest thousands.
+expect pick("A;B;C\n2,415;2,180;1.200\n2,730;;950\n").places == 3
+expect pick("A;B;C\n980;1.200;0,5\n") fails :unclear_mark(2, "1.200")
+
+expect pick(" \n,\n") fails :empty
+expect pick("A,B,C\n1,2,\"x\n") fails :bad_csv(_)
+expect pick("Who,10,B\nAnn,1,2\n", "10") fails :no_names(1)
+expect pick("Who,A,B\nAnn,1,\n") fails :empty_group("B")
+
+expect pick("Who,A,B\n\"Ann\nLee\",1,2\nBo,,\nCy,3,\nDee,,4\n", is_paired: true) fails :no_partner(
+  5
+)
+
+expect pick("\nA,B, B\n1,2,3\n") fails :repeated_name(2, "B")
+expect pick("A,,b,B 2\n1,2,3,4\n") fails :no_column(1, ["B"], ["A", "b", "B 2"])
+expect pick("Period 3,,\nWho,A,B\nAnn,1,2\n") fails :no_column(1, ["A", "B"], ["Period 3"])
+
+test "a missing name is reported with the names that were meant, whatever the separator" {
+  (file, names) = each(
+    ("Who;Long;Short\nAnn;1,5;2,5\n", "Who/Long/Short"),
+    ("Who\tLong\tShort\n", "Who/Long/Short"),
+    ("Long;Short\n1,5\n2,5;3\n", "Long/Short"),
+    ("A, s;B, s\n1,5;2,5\n", "A, s/B, s"),
+    ("Who;Time, s;Height\nAnn;1.5;2\n", "Who/Time, s/Height"),
+    ("Who,Long,Notes; more\nAnn,1,a\n", "Who/Long/Notes; more"),
+    ("\"Who\",\"Long\"\n\"Ann\",\"1\"\n", "Who/Long"),
+  )
+  expect problem_in(file, false, Picks { first: "A", second: "B" }) is some(:no_column(1, _, found))
+    and found.join("/") == names
+}
+
+const clutter: List<Text> = [
+  "", "", "Ann", "7", "1.200", "2,5", "n/a", "Lee, Ann", "a;b", "a|b", "a\tb", "8.1.2027",
+]
+
+// Puts the two columns anywhere among up to four others, in either order.
+fn Layout.wide_file(self, rows: [(Text, Text)], seed: Int) -> Text {
+  var rng = random.new(seed), file: Text = if @has_blank_start { "\u{feff} \n" } else { "" }
+  var order = List.filled_by(2 + rng.below(5), at => at)
+  rng.shuffle(edit order)
+  for (first, second) in [@names()] + rows {
+    var cells = List<Text>()
+    for column in order {
+      cells.push(match column {
+        0 => first
+        1 => second
+        else => clutter[rng.below(clutter.size)]
+      })
+    }
+
+    // The first row keeps its blank names, as a spreadsheet's does.
+    while @has_short_rows and first != @names().0 and cells.last() == "" { _ = cells.pop() }
+    file.add(cells.map(cell => @cell(cell)).join(@separator.text))
+    file.add(if @has_crlf { "\r\n" } else { "\n" })
+  }
+
+  file
+}
+
+test "picked columns are read or refused just as a file of those two is" (
+  rows: List<(Written?, Written?)>,
+  layout: Layout,
+  is_paired: Bool,
+  typo_at: u8?,
+  seed: Int,
+) {
+  var cells = layout.cells(rows + [last_row])
+  if typo_at is some(at) { cells[Int(at) % cells.size].1 = "2s" }
+  picks = Picks { first: layout.names().0, second: layout.names().1 }
+  (wide, narrow) = (layout.wide_file(cells, seed), layout.file(cells))
+
+  problem = problem_in(narrow, is_paired)
+  expect problem_in(wide, is_paired, picks) == problem
+  if problem is none {
+    expect read(wide, is_paired, picks) == read(narrow, is_paired)
+  }
 }
