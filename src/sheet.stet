@@ -17,6 +17,7 @@ pub type Problem =
   | extra_column(line: Size)
   | no_column(line: Size, missing: List<Text>, names: List<Text>)
   | repeated_name(line: Size, name: Text)
+  | stray_comma(line: Size)
   | not_a_number(line: Size, cell: Text)
   | unclear_mark(line: Size, cell: Text)
   | no_partner(line: Size)
@@ -33,6 +34,7 @@ pub fn Problem.message(self) -> Text {
     :extra_column(line) => "line {line}: there are more than two columns"
     :no_column(line, missing, names) => "line {line}: no column is named {quoted(missing, " or ")}, and the first row has {quoted(names, ", ")}"
     :repeated_name(line, name) => "line {line}: more than one column is named \"{name}\""
+    :stray_comma(line) => "line {line}: there are more cells than in the first row, so take out any stray comma, as in 2,41, or else name the extra column"
     :not_a_number(line, cell) => "line {line}: \"{cell}\" isn't a plain number, such as 2.35"
     :unclear_mark(line, cell) => "line {line}: \"{cell}\" could have a thousands mark, so take the mark out if it is one, or else add a 0 at the end"
     :no_partner(line) => "line {line}: a pair needs a measurement in both columns"
@@ -52,8 +54,8 @@ pub data Picks { first: Text, second: Text }
 // The first row that isn't blank, with its cells tidied.
 type Header { line: Size, names: List<Text> }
 
-// Where the picked columns stand, counting from 0.
-type Columns { first: Size, second: Size }
+// Where the picked columns stand, counting from 0, and how many the first row has.
+type Columns { first: Size, second: Size, count: Size }
 
 fn read_numeral(cell: Str, allows_comma: Bool) -> Numeral? {
   claim (result is not none) == is_numeral(cell, allows_comma)
@@ -107,12 +109,30 @@ fn Header.find(self, picks: Picks) -> Columns {
     if @names.count(other => other == name) > 1 { fail Problem.repeated_name(@line, name) }
   }
 
-  Columns { first, second }
+  Columns { first, second, count: @names.size }
 }
 
 // Returns the record as it would be in a file with just these two columns.
 fn Columns.cut(self, record: [Text]) -> List<Text> {
   [record.get(@first) else "", record.get(@second) else ""]
+}
+
+// Whether these could be the halves of one cell, such as 2,41 or Lee, Ann.
+fn could_be_halves(left: Str, right: Str) -> Bool {
+  (reads_as_whole(left) and reads_as_whole(right)) or (is_name(left) and is_name(right))
+}
+
+// A stray comma makes a row too long, and can push a measurement out past the picked columns.
+fn Columns.may_be_shifted(self, record: [Text]) -> Bool {
+  if record.size <= @count { return false }
+  cells = record.map(cell => tidy(cell))
+  next = max(@first, @second) + 1
+  if read_numeral(cells[next], false) is none { return false }
+  for at in 0..next {
+    if could_be_halves(cells[at], cells[at + 1]) { return true }
+  }
+
+  false
 }
 
 // Returns none for a blank row.
@@ -152,6 +172,8 @@ fn read_rows(text: Str, separator: csv.Separator, columns: Columns?) -> List<Row
     invariant filled_rows(records) == contents(rows) + filled_rows(rest)
 
     found = match columns {
+      some(picked) if separator == ',' and picked.may_be_shifted(reader.row) =>
+        fail Problem.stray_comma(reader.line)
       some(picked) => read_row(picked.cut(reader.row), reader.line)
       none => read_row(reader.row, reader.line)
     }

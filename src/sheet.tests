@@ -245,6 +245,18 @@ test "a missing name is reported with the names that were meant, whatever the se
     and found.join("/") == names
 }
 
+test "a stray comma can't put the wrong number in a picked column" {
+  row = each("Bo,1,2,41,2,18,", "Bo,1,2,41,2.18,", "Bo,1,2.41,2,18,windy", "Lee, Bo,1,2.41,2.18,")
+  (first, second) = each(("A", "B"), ("B", "A"))
+  expect pick("Who,Try,A,B,Notes\nAnn,1,2.5,2.1,\n{row}\n", first, second) fails :stray_comma(3)
+}
+
+test "other cells past the end of the first row are ignored" {
+  expect pick("Who,Team,A,B,Notes\nAnn,Red,24,21,windy, again\n") == read("A,B\n24,21\n", false)
+  expect pick("Who,A,B,C,Notes\nAnn,2.4,2.1,3,windy, again\n") == read("A,B\n2.4,2.1\n", false)
+  expect pick(each("A,B\n1,2,,\n", "A,B,\n1,2,3\n", "A;B\n1;2;3\n")) == read("A,B\n1,2\n", false)
+}
+
 const clutter: List<Text> = [
   "", "", "Ann", "7", "1.200", "2,5", "n/a", "Lee, Ann", "a;b", "a|b", "a\tb", "8.1.2027",
 ]
