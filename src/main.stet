@@ -4,14 +4,16 @@ import io
 import system
 import ./deals { ShuffleCount }
 import ./picture
-import ./sheet
+import ./sheet { Picks }
 import ./trial { Comparison, Tail }
 import ./wording { Notation }
 
 // Shuffles two groups' measurements, to show whether their difference could be luck.
 data Options {
-  file: cli.FileOrDash?,  // two columns of CSV, each under its group's name
+  file: cli.FileOrDash?,  // CSV, with each group's column under its name
   out: cli.File?,  // where to save the SVG, in place of printing it
+  first: Text?,  // the name of the first group's column, to pick it from a wider sheet
+  second: Text?,  // the name of the second's; the difference is --first minus --second
   paired: Bool,  // each row is a pair, whose measurements only swap with each other
   compare: Comparison = :averages,  // what to compare; choose before you see the result
   // the most to make; if that covers every arrangement, each is tried once
@@ -25,6 +27,8 @@ data Options {
 Options is cli.Cli {
   file as "FILE",
   out as "-o --out",
+  first as "--first NAME",
+  second as "--second NAME",
   shuffles as "-n --shuffles",
   compare as "--compare",
   tail as "--tail"
@@ -63,8 +67,12 @@ fn main() -> u8 {
   }
 
   options = cli.read<Options>("luck") catch e { return cli.report(e) }
+  picks = Picks.of(options.first, options.second) catch e { return report(2, e.message) }
   file = io.reader_or_stdin(options.file?.path()).read_all() catch e { return report(2, "{e}") }
-  study = sheet.read(file, options.paired) catch problem { return report(1, problem.message()) }
+  study = sheet.read(file, options.paired, picks) catch problem {
+    return report(1, problem.message())
+  }
+
   if deals.is_too_many(study.design, options.shuffles) { return report(2, too_many_shuffles) }
   if would_overwrite_input(options, file) catch e { return report(3, "{e}") } {
     return report(2, "--out would overwrite the measurements")

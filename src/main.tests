@@ -232,3 +232,89 @@ test "however the measurements arrive, --out replaces any file but theirs" with 
     }
   })
 }
+
+const class_sheet = "Student,Long,Short,Notes\nAnn,2.41,2.18,\nBo,2.73,2.44,windy\nCy,2.19,2.25,\n"
+  + "Dee,,,absent\nEli,2.58,2.31,second try\nFay,2.66,2.29,\nGus,2.35,2.30,\nHal,2.80,2.52,\n"
+
+test "two columns are picked from a class's sheet" with scenarios {
+  (options, file, expected) = each(
+    ("--first Long --second Short --paired", class_sheet, "6 of 128 shuffles (4.7%)"),
+    (
+      "--first Short --second Long --compare medians --unit s",
+      class_sheet,
+      "The real difference is −0.28 s.",
+    ),
+    (
+      "--first 'Long wings' --second 'Short wings' --tail higher",
+      ",Short wings,Try,Medium wings,Try, Long  wings \n1,2.1,1,2.3,1,2.6\n2,2.4,2,n/a,1,2.5\n"
+        + "3,1.9,1,2.2,2,2.9\n4,2.2,1,2.6,1,2.3\n5,2.5,1,,1,2.8\n6,2.0,1,2.4,,\n",
+      "6 of 462 shuffles (1.3%)",
+    ),
+    (
+      "--first Long --second Short",
+      "Name;Date;Long;Short;Height\nAnn;8.1.2027;2,415;2,180;1.200\nBo;8.1.2027;2,730;2,445;950\n"
+        + "Cy;9.1.2027;2,190;1,960;1.200\nDee;9.1.2027;2,585;;950\n",
+      "7 of 35 shuffles (20.0%)",
+    ),
+  )
+  with_tool(() => {
+    write_file("in.csv", file)
+    ran = run_command("in.csv {options} -o out.svg")
+    expect ran.exit_code == 0 and ran.stdout == "" and ran.stderr.contains(expected)
+  })
+}
+
+test "picking gives the summary and picture of a file with just those two columns" with scenarios {
+  options = each("", "--paired --tail lower", "--compare medians -n 30")
+  just_two = "Short,Long\n2.0,2.5\n2.3,2.7\n2.1,2.2\n1.9,2.4\n"
+  wide = "Who,Long,Try,Short\nAnn,2.5,1.125,2.0\nBo,2.7,,2.3\nCy,,3,\nDee,2.2,x,2.1\n,2.4,1,1.9\n"
+  with_tool(() => {
+    ran = run_command("--first ' Short ' --second Long {options}", input: wide)
+    expect ran.exit_code == 0 and ran == run_command(options, input: just_two)
+  })
+}
+
+test "a mistake in a class's sheet is explained" with scenarios {
+  (options, file, message) = each(
+    (
+      "--first Long --second Short --paired",
+      "Student,Long,Short\nAnn,2.41,2.18\nBo,,\nCy,2.19,\nDee,2.58,2.31\n",
+      "line 4: a pair needs a measurement in both columns",
+    ),
+    (
+      "--first Long --second short",
+      class_sheet,
+      `line 1: no column is named "short", and the first row has "Student", "Long", "Short", "Notes"`,
+    ),
+    (
+      "--first Lo --second Sh",
+      flights,
+      `line 1: no column is named "Lo" or "Sh", and the first row has "Long", "Short"`,
+    ),
+    ("--first A --second B", "A,B,A\n1,2,3\n", `line 1: more than one column is named "A"`),
+    (
+      "",
+      class_sheet,
+      "line 1: there are more than two columns, so pick two by name with --first and --second",
+    ),
+  )
+  with_tool(() => {
+    expect run_command("{options} -o out.svg", input: file) == refusal(1, message)
+    expect read_file("out.svg") is none
+  })
+}
+
+test "a wrong pick is reported before any mistake in the file" with scenarios {
+  (options, message) = each(
+    ("--first Long", "go together, so give both or neither"),
+    ("--second Long", "go together, so give both or neither"),
+    ("--first '' --second ''", "each need a column's name"),
+    ("--first Long --second ' '", "each need a column's name"),
+    ("--first '' --second Long", "each need a column's name"),
+    ("--first 'A B' --second ' A  B'", "have to name different columns"),
+  )
+  with_tool(() => {
+    expect run_command("{each("-", "missing")} {options}", input: each(class_sheet, "\""))
+      == refusal(2, "--first and --second {message}")
+  })
+}

@@ -31,7 +31,8 @@ pub fn Problem.message(self) -> Text {
     :empty => "the file is empty"
     :bad_csv(error) => "{error}"
     :no_names(line) => "line {line}: the first row has to name both groups in words, as in \"Long wings,Short wings\""
-    :extra_column(line) => "line {line}: there are more than two columns"
+    :extra_column(line) =>
+      "line {line}: there are more than two columns, so pick two by name with --first and --second"
     :no_column(line, missing, names) => "line {line}: no column is named {quoted(missing, " or ")}, and the first row has {quoted(names, ", ")}"
     :repeated_name(line, name) => "line {line}: more than one column is named \"{name}\""
     :stray_comma(line) => "line {line}: there are more cells than in the first row, so take out any stray comma, as in 2,41, or else name the extra column"
@@ -49,7 +50,23 @@ type Numeral { digits: Integer, places: Size }
 type Row { line: Size, first: Text, second: Text }
 
 // The names of the two groups' columns.
-pub data Picks { first: Text, second: Text }
+pub type Picks { first: Text, second: Text }
+
+pub table BadPicks | message: Str {
+  just_one         | "--first and --second go together, so give both or neither"
+  empty_name       | "--first and --second each need a column's name"
+  same_name        | "--first and --second have to name different columns"
+}
+
+// Returns none if neither name is given.
+pub fn Picks.of(first: Text?, second: Text?) -> Picks? {
+  if first is none and second is none { return none }
+  (some(first_name), some(second_name)) = (first, second) else fail BadPicks.just_one
+  picks = Picks { first: tidy(first_name), second: tidy(second_name) }
+  if picks.first.is_empty() or picks.second.is_empty() { fail BadPicks.empty_name }
+  if picks.first == picks.second { fail BadPicks.same_name }
+  picks
+}
 
 // The first row that isn't blank, with its cells tidied.
 type Header { line: Size, names: List<Text> }
