@@ -50,7 +50,7 @@ type Numeral { digits: Integer, places: Size }
 type Row { line: Size, first: Text, second: Text }
 
 // The names of the two groups' columns.
-pub type Picks { first: Text, second: Text }
+pub type Picks { first: Text, second: Text } where first != "" and second != "" and first != second
 
 pub table BadPicks | message: Str {
   just_one         | "--first and --second go together, so give both or neither"
@@ -60,19 +60,29 @@ pub table BadPicks | message: Str {
 
 // Returns none if neither name is given.
 pub fn Picks.of(first: Text?, second: Text?) -> Picks? {
+  claim succeeds == match (first, second) {
+    (some(one), some(other)) =>
+      tidied(one) != "" and tidied(other) != "" and tidied(one) != tidied(other)
+    else => first is none and second is none
+  }
+
+  claim if succeeds and first is some(one) and second is some(other) {
+    result is some(picks) and picks.first == tidied(one) and picks.second == tidied(other)
+  }
+
   if first is none and second is none { return none }
-  (some(first_name), some(second_name)) = (first, second) else fail BadPicks.just_one
-  picks = Picks { first: tidy(first_name), second: tidy(second_name) }
-  if picks.first.is_empty() or picks.second.is_empty() { fail BadPicks.empty_name }
-  if picks.first == picks.second { fail BadPicks.same_name }
-  picks
+  (some(first_given), some(second_given)) = (first, second) else fail BadPicks.just_one
+  (first_name, second_name) = (tidy(first_given), tidy(second_given))
+  if first_name.is_empty() or second_name.is_empty() { fail BadPicks.empty_name }
+  if first_name == second_name { fail BadPicks.same_name }
+  Picks { first: first_name, second: second_name }
 }
 
 // The first row that isn't blank, with its cells tidied.
 type Header { line: Size, names: List<Text> }
 
 // Where the picked columns stand, counting from 0, and how many the first row has.
-type Columns { first: Size, second: Size, count: Size }
+type Columns { first: Size, second: Size, count: Size } where first < count and second < count
 
 fn read_numeral(cell: Str, allows_comma: Bool) -> Numeral? {
   claim (result is not none) == is_numeral(cell, allows_comma)
@@ -106,8 +116,20 @@ fn tidy(cell: Str) -> Text {
 }
 
 fn read_header(text: Str, separator: csv.Separator) -> Header {
+  spec records = records_of(text, separator)
+  claim if succeeds { result.names.map(name => name.bytes) == names_in(records) }
+  claim if fails and is_csv(text, separator) { names_in(records).size == 0 }
+
   var reader = csv.reader(text, separator)
   while reader.next() catch error { fail Problem.bad_csv(error) } {
+    invariant reader.separator_byte() == separator
+      and not reader.is_exact()
+      and not reader.has_failed()
+    invariant reader.names.size == 0 and reader.max_cells == system.no_limit
+    invariant is_csv(text, separator)
+      == csv.is_table(reader.remaining(), separator, system.no_limit)
+    invariant names_in(records) == names_in(csv.table_of(reader.remaining(), separator))
+
     names = reader.row.map(cell => tidy(cell))
     if names.any(name => not name.is_empty()) { return Header { line: reader.line, names } }
   }
@@ -116,6 +138,14 @@ fn read_header(text: Str, separator: csv.Separator) -> Header {
 }
 
 fn Header.find(self, picks: Picks) -> Columns {
+  spec names = @names.map(name => name.bytes)
+  claim succeeds == (has_once(names, picks.first) and has_once(names, picks.second))
+  claim if succeeds {
+    result.first == position_of(names, picks.first)
+      and result.second == position_of(names, picks.second)
+      and result.count == names.size
+  }
+
   wanted: List<Text> = [picks.first, picks.second]
   (some(first), some(second)) = (@names.find(picks.first), @names.find(picks.second)) else {
     missing = wanted.filter(name => not @names.has(name))
@@ -141,6 +171,8 @@ fn could_be_halves(left: Str, right: Str) -> Bool {
 
 // A stray comma makes a row too long, and can push a measurement out past the picked columns.
 fn Columns.may_be_shifted(self, record: [Text]) -> Bool {
+  claim result == has_stray_comma(record.map(cell => cell.bytes), max(@first, @second), @count)
+
   if record.size <= @count { return false }
   cells = record.map(cell => tidy(cell))
   next = max(@first, @second) + 1
@@ -167,10 +199,24 @@ fn read_row(record: [Text], line: Size) -> Row? {
   Row { line, first: cells[0], second: cells.get(1) else "" }
 }
 
+// Reads the picked columns of a record, or all of it if there are none.
+fn read_record(record: [Text], line: Size, separator: csv.Separator, columns: Columns?) -> Row? {
+  spec bytes = record.map(cell => cell.bytes)
+  claim if succeeds and result is some(row) { row.first != "" or row.second != "" }
+  claim succeeds == fit([bytes], separator, columns)
+  claim if succeeds {
+    rows_in([bytes], columns) == if result is some(row) { contents([row]) } else { [] }
+  }
+
+  picked = columns else return read_row(record, line)
+  if separator == ',' and picked.may_be_shifted(record) { fail Problem.stray_comma(line) }
+  read_row(picked.cut(record), line)
+}
+
 fn read_rows(text: Str, separator: csv.Separator, columns: Columns?) -> List<Row> {
   spec records = records_of(text, separator)
-  claim succeeds == (is_csv(text, separator) and has_two_columns(records))
-  claim if succeeds { contents(result) == filled_rows(records) }
+  claim succeeds == (is_csv(text, separator) and fit(records, separator, columns))
+  claim if succeeds { contents(result) == rows_in(records, columns) }
   claim if succeeds {
     every row in result { row.first != "" or row.second != "" }
   }
@@ -185,17 +231,11 @@ fn read_rows(text: Str, separator: csv.Separator, columns: Columns?) -> List<Row
     invariant reader.names.size == 0 and reader.max_cells == system.no_limit
     invariant is_csv(text, separator)
       == csv.is_table(reader.remaining(), separator, system.no_limit)
-    invariant has_two_columns(records) == has_two_columns(rest)
-    invariant filled_rows(records) == contents(rows) + filled_rows(rest)
+    invariant fit(records, separator, columns) == fit(rest, separator, columns)
+    invariant rows_in(records, columns) == contents(rows) + rows_in(rest, columns)
 
-    found = match columns {
-      some(picked) if separator == ',' and picked.may_be_shifted(reader.row) =>
-        fail Problem.stray_comma(reader.line)
-      some(picked) => read_row(picked.cut(reader.row), reader.line)
-      none => read_row(reader.row, reader.line)
-    }
-
-    if found is some(row) { rows.push(row) }
+    proof one_more_record(reader.row.map(cell => cell.bytes), rest, separator, columns)
+    if read_record(reader.row, reader.line, separator, columns) is some(row) { rows.push(row) }
   }
 
   rows
@@ -291,10 +331,12 @@ fn study_of(rows: [Row], allows_comma: Bool, is_paired: Bool) -> Study {
 }
 
 fn read_separated(text: Str, separator: csv.Separator, is_paired: Bool, picks: Picks?) -> Study {
-  claim succeeds == is_clear(text, separator, is_paired)
-  claim if succeeds { is_reading(result, text, separator, is_paired) }
+  claim succeeds == is_clear(text, separator, is_paired, picks)
+  claim if succeeds { is_reading(result, text, separator, is_paired, picks) }
+  claim if succeeds { is_named_by(result, picks) }
 
   allows_comma = separator == ';'  // Elsewhere, 1,500 could be fifteen hundred.
+  proof if picks is some(names) { names_come_first(records_of(text, separator), names) }
   columns = picks.map(names => read_header(text, separator).find(names))
   study_of(read_rows(text, separator, columns), allows_comma, is_paired)
 }
@@ -329,10 +371,13 @@ fn likeliest_separator_for(text: Str, picks: Picks) -> csv.Separator {
 pub fn read(file: [u8], is_paired: Bool, picks: Picks? = none) -> Study {
   spec allowed = ",;\t|".bytes
   claim succeeds
-    == (is_utf8(file) and any separator in allowed { is_clear(file, separator, is_paired) })
+    == (is_utf8(file) and any separator in allowed { is_clear(file, separator, is_paired, picks) })
   claim if succeeds {
-    any separator in allowed { is_reading(result, file, separator, is_paired) }
+    any separator in allowed { is_reading(result, file, separator, is_paired, picks) }
   }
+
+  // The groups never change places, wherever their columns stand.
+  claim if succeeds { is_named_by(result, picks) }
 
   text = file.utf8() else fail Problem.not_text
 

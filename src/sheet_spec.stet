@@ -73,6 +73,109 @@ spec fn contents(rows: [Row]) -> List<Cells> {
   rows.map(row => Cells { first: row.first.bytes, second: row.second.bytes })
 }
 
+// ## Picking two columns
+
+// The tidied cells of the first record that isn't blank.
+spec fn names_in(records: [List<List<u8>>]) -> List<List<u8>> {
+  record = records.first() else return []
+  names = record.map(cell => tidied(cell))
+  if any name in names { name.size > 0 } { names } else { names_in(records[1..]) }
+}
+
+spec fn has_once(names: [List<u8>], name: [u8]) -> Bool { names.count(it => it == name) == 1 }
+
+spec fn position_of(names: [List<u8>], name: [u8]) -> Int { names.find(name) else names.size }
+
+// The records of a file with just these two columns, in this order.
+spec fn just_two(records: [List<List<u8>>], first: Int, second: Int) -> List<List<List<u8>>> {
+  records.map(record => [record.get(first) else "", record.get(second) else ""])
+}
+
+spec fn is_word(cell: [u8]) -> Bool { cell.size > 0 and not is_numeral(cell, true) }
+
+// `last` is the rightmost picked column, and `count` is the number of cells in the first row.
+spec fn has_stray_comma(record: [List<u8>], last: Int, count: Int) -> Bool {
+  cells = record.map(cell => tidied(cell))
+  0 <= last < count < cells.size and is_numeral(cells[last + 1], false) and any at in 0..last + 1 {
+    (is_whole(cells[at]) and is_whole(cells[at + 1]))
+      or (is_word(cells[at]) and is_word(cells[at + 1]))
+  }
+}
+
+spec fn are_aligned(records: [List<List<u8>>], separator: u8, last: Int, count: Int) -> Bool {
+  separator != ',' or every record in records { not has_stray_comma(record, last, count) }
+}
+
+// Whether it's clear which two cells of each record belong to the groups.
+spec fn has_columns(records: [List<List<u8>>], separator: u8, picks: Picks?) -> Bool {
+  picked = picks else return has_two_columns(records)
+  names = names_in(records)
+  last = max(position_of(names, picked.first), position_of(names, picked.second))
+  has_once(names, picked.first)
+    and has_once(names, picked.second)
+    and are_aligned(records, separator, last, names.size)
+}
+
+spec fn chosen(records: [List<List<u8>>], picks: Picks?) -> List<List<List<u8>>> {
+  picked = picks else return records
+  names = names_in(records)
+  just_two(records, position_of(names, picked.first), position_of(names, picked.second))
+}
+
+// No row above the names can be taken for them.
+proof fn names_come_first(records: [List<List<u8>>], picks: Picks) {
+  spec names = names_in(records)
+  spec rows = filled_rows(chosen(records, picks))
+  claim if has_once(names, picks.first) and has_once(names, picks.second) {
+    rows.size > 0 and rows[0].first == picks.first and rows[0].second == picks.second
+  }
+
+  if records.size > 0 and has_once(names, picks.first) and has_once(names, picks.second) {
+    spec first = position_of(names, picks.first)
+    spec second = position_of(names, picks.second)
+    spec cut = just_two(records, first, second)
+    spec top = cells_of(cut[0])
+    prove names[first] == picks.first and names[second] == picks.second
+    prove cut == [cut[0]] + just_two(records[1..], first, second)
+    if any name in records[0].map(cell => tidied(cell)) { name.size > 0 } {
+      prove top.first == picks.first and top.second == picks.second
+      prove rows == [top] + filled_rows(just_two(records[1..], first, second))
+    } else {
+      names_come_first(records[1..], picks)
+      prove tidied("") == ""
+      prove top.first.size == 0 and top.second.size == 0
+      prove rows == filled_rows(chosen(records[1..], picks))
+    }
+  }
+}
+
+spec fn is_named_by(study: Study, picks: Picks?) -> Bool {
+  picked = picks else return true
+  study.first_name == picked.first and study.second_name == picked.second
+}
+
+// `has_columns` and the chosen rows again, once the columns have been found.
+spec fn fit(records: [List<List<u8>>], separator: u8, columns: Columns?) -> Bool {
+  found = columns else return has_two_columns(records)
+  are_aligned(records, separator, max(found.first, found.second), found.count)
+}
+
+spec fn rows_in(records: [List<List<u8>>], columns: Columns?) -> List<Cells> {
+  found = columns else return filled_rows(records)
+  filled_rows(just_two(records, found.first, found.second))
+}
+
+proof fn one_more_record(
+  record: [List<u8>],
+  rest: [List<List<u8>>],
+  separator: u8,
+  columns: Columns?,
+) {
+  claim fit([record] + rest, separator, columns)
+    == (fit([record], separator, columns) and fit(rest, separator, columns))
+  claim rows_in([record] + rest, columns) == rows_in([record], columns) + rows_in(rest, columns)
+}
+
 // ## From rows to a study
 
 spec fn has_names(rows: [Cells]) -> Bool {
@@ -185,16 +288,22 @@ spec fn is_fault_in(problem: Problem, rows: [Row], allows_comma: Bool) -> Bool {
 
 // ## The whole file
 
-spec fn is_clear(text: [u8], separator: u8, is_paired: Bool) -> Bool {
+spec fn is_clear(text: [u8], separator: u8, is_paired: Bool, picks: Picks?) -> Bool {
   opaque
   records = records_of(text, separator)
   is_csv(text, separator)
-    and has_two_columns(records)
-    and are_clear(filled_rows(records), separator == ';', is_paired)
+    and has_columns(records, separator, picks)
+    and are_clear(filled_rows(chosen(records, picks)), separator == ';', is_paired)
 }
 
-spec fn is_reading(study: Study, text: [u8], separator: u8, is_paired: Bool) -> Bool {
+spec fn is_reading(
+  study: Study,
+  text: [u8],
+  separator: u8,
+  is_paired: Bool,
+  picks: Picks?,
+) -> Bool {
   opaque
-  is_clear(text, separator, is_paired)
-    and is_study_of(study, filled_rows(records_of(text, separator)), is_paired)
+  is_clear(text, separator, is_paired, picks)
+    and is_study_of(study, filled_rows(chosen(records_of(text, separator), picks)), is_paired)
 }
