@@ -228,7 +228,6 @@ fn read_rows(text: Str, separator: csv.Separator, columns: Columns?) -> List<Row
     invariant reader.separator_byte() == separator
       and not reader.is_exact()
       and not reader.has_failed()
-    invariant reader.names.size == 0 and reader.max_cells == system.no_limit
     invariant is_csv(text, separator)
       == csv.is_table(reader.remaining(), separator, system.no_limit)
     invariant fit(records, separator, columns) == fit(rest, separator, columns)

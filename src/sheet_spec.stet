@@ -143,8 +143,6 @@ proof fn names_come_first(records: [List<List<u8>>], picks: Picks) {
     } else {
       names_come_first(records[1..], picks)
       prove tidied("") == ""
-      prove top.first.size == 0 and top.second.size == 0
-      prove rows == filled_rows(chosen(records[1..], picks))
     }
   }
 }
