@@ -291,6 +291,11 @@ test "a mistake in a class's sheet is explained" with scenarios {
       flights,
       `line 1: no column is named "Lo" or "Sh", and the first row has "Long", "Short"`,
     ),
+    (
+      "--first Long --second Short",
+      class_sheet.replace("2.41", "2,41"),
+      "line 2: there are more cells than in the first row, so take out any stray comma, as in 2,41, or else name the extra column",
+    ),
     ("--first A --second B", "A,B,A\n1,2,3\n", `line 1: more than one column is named "A"`),
     (
       "",

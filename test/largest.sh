@@ -48,3 +48,10 @@ grep -q '^2 of 131,072 shuffles' summary
 [ "$(count dot)" = 131072 ]
 no_circles_overlap
 just_red_dots_are_shaded
+
+# The same ten thousand measurements, in the other order, at the ends of a sheet of 200 columns.
+awk -F , '{ printf "%s", $2; for (i = 0; i < 198; i++) printf ",%s", i % 2 ? i : "a note"; print "," $1 }' many.csv > wide.csv
+"$PROGRAM" many.csv --paired -n 200 -o two.svg 2> two-summary
+"$PROGRAM" wide.csv --first A --second B --paired -n 200 -o out.svg 2> summary
+cmp out.svg two.svg
+cmp summary two-summary
