@@ -14,8 +14,8 @@ shuffles that are at least as extreme are counted. Their dots turn red, and are 
 Open the SVG in a browser. It plays once, in about 45 seconds, and reloading plays it again. A viewer
 that doesn't animate shows the final picture. The result is also written to standard error.
 
-The input is a CSV file, or standard input, with two columns under the groups' names. The groups may
-differ in size. The examples are made up.
+The input is a CSV file, or standard input, with two columns under the groups' names, or a wider sheet
+to pick two from. The groups may differ in size. The examples are made up.
 
     Long wings,Short wings
     2.41,2.18
@@ -29,6 +29,7 @@ No rule can always guess what a file meant, so there are three limits:
 
 | Option | What it does |
 |-|-|
+| `--first NAME`, `--second NAME` | Pick the two groups' columns from a wider sheet, by their names in the first row. Give both or neither. |
 | `--paired` | Each row is a pair, whose measurements only swap with each other. |
 | `--compare averages\|medians` | What to compare, averages by default. A median is a group's middle measurement, or halfway between the middle two. Choose before you see the result. |
 | `-n`, `--shuffles N` | The most shuffles to make, 2,000 by default. If there are no more arrangements than that, each is tried once. Otherwise the shuffles are random, and the share is an estimate. A run makes at most 1,000,000, so it's refused if both `N` and the number of arrangements are above that. Many more dots than the default make the animation jerky. Each shuffle takes about 700 bytes of memory, and up to 2 more for each measurement. |
@@ -37,8 +38,35 @@ No rule can always guess what a file meant, so there are three limits:
 | `--unit`, `--title` | Label the picture. |
 | `-o`, `--out FILE` | Saves the SVG in place of printing it. |
 
-It exits with 1 for a mistake in the measurements, 2 for a wrong option, too many shuffles or a file
-that can't be read, and 3 if the picture can't be written.
+It exits with 1 for a mistake in the measurements or their names, 2 for a wrong option, too many shuffles
+or a file that can't be read, and 3 if the picture can't be written.
+
+## A class's sheet
+In examples/class-sheet.csv, each student flew both helicopters:
+
+    Student,Long,Short,Notes
+    Ann,2.41,2.18,
+    Bo,2.73,2.44,windy
+    Cy,2.19,2.25,
+    Dee,,,absent
+    …
+
+Pick the two columns to compare. The difference is `--first` minus `--second`, wherever they stand.
+
+    tmp/main examples/class-sheet.csv --first Long --second Short --paired --unit s -o tmp/class.svg
+
+    Long: 7 measurements, averaging 2.531 s.
+    Short: 7 measurements, averaging 2.327 s.
+    The real difference is +0.204 s.
+    All 128 possible arrangements, once each.
+    A shuffle counts if its difference is at least as big as the real one, either way. Ties count too.
+    6 of 128 shuffles (4.7%) are at least as extreme. Luck alone seldom does this.
+
+A name has to match in full, capitals included. Put it in quotes if it has a space, as in
+`--first "Long wings"`. The other columns are ignored, and a row that's blank in both picked columns,
+such as Dee's, is skipped.
+
+**Take out any row of totals or averages first,** or it's read as one more student's measurements.
 
 ## One bad flight
 In examples/bad-flight.csv, a short-winged helicopter caught a draft and stayed up for 5.90 s. That
@@ -66,9 +94,14 @@ or yes-and-no data.
 Each of these is about a run that finishes. None says that there's enough memory or time for it.
 
 - **Reading.** A file is accepted exactly when it's clear, by the rules in NOTES.md. Then every filled
-  cell under the names becomes one measurement, with exactly the value that's written, in its own
+  cell under the two names becomes one measurement, with exactly the value that's written, in its own
   column's group, and partners come from the same row. src/sheet_spec.stet spells this out. It takes
   what a CSV cell is, and how spaces are trimmed, from Stet's libraries.
+- **Picking.** Two picked columns are read by the same rules as a file of just those two, so partners
+  still come from the same row. Each name has to be that of exactly one column, and the groups come in
+  the order that they were picked. A name that's alone, empty or the same as the other is refused.
+  Handing `--first` and `--second` to this code, and that the summary and picture come out the same as
+  that file's, are only tested.
 - **Shuffling.** Every shuffle puts each measurement in one group, keeps both groups' sizes, and keeps
   partners in opposite groups.
 - **Every arrangement.** The number of arrangements is worked out correctly. If it's no more than
@@ -104,6 +137,8 @@ tested.
 - That the other options reach the code above, and that the check on `--out` sees through links and
   standard input.
 - Which mistake is reported, and its line number, with each separator and way of quoting.
+- That a wrong `--first` or `--second` is reported before any mistake in the file, and which names are
+  listed when one is missing.
 - That random shuffles are evenly spread, and follow the seed.
 - The counts against a plain model, and against Fisher's answers for the tea tasting and for
   Darwin's maize.
