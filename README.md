@@ -91,51 +91,52 @@ data, medians need more measurements than averages do to show the same differenc
 or yes-and-no data.
 
 ## What's proved
-Each of these is about a run that finishes. None says that there's enough memory or time for it.
+Each of these is about a run that finishes. None says that there's enough memory or time for it. The
+proofs stop at the numbers: all that turns them into words or a picture is only tested.
 
-- **Reading.** A file is accepted exactly when it's clear, by the rules in NOTES.md. Then every filled
-  cell under the two names becomes one measurement, with exactly the value that's written, in its own
-  column's group, and partners come from the same row. src/sheet_spec.stet spells this out. It takes
-  what a CSV cell is, and how spaces are trimmed, from Stet's libraries.
-- **Picking.** Two picked columns are read by the same rules as a file of just those two, so partners
-  still come from the same row. Each name has to be that of exactly one column, and the groups come in
-  the order that they were picked. A name that's alone, empty or the same as the other is refused.
-  Handing `--first` and `--second` to this code, and that the summary and picture come out the same as
-  that file's, are only tested.
+- **Reading.** A file is accepted exactly when it follows the rules in NOTES.md. Then every filled cell
+  under the two names becomes one measurement, with exactly the value that's written, in its own column's
+  group, and partners come from the same row. src/sheet_spec.stet spells this out.
+- **Picking.** Each name has to be that of exactly one column, and the groups come in the order that they
+  were picked. The two columns are read as a file of just those two would be, except that some rows with
+  more cells than the first row are refused. A name that's alone, empty or the same as the other is
+  refused. That the summary and picture come out the same as that file's is only tested.
 - **Shuffling.** Every shuffle puts each measurement in one group, keeps both groups' sizes, and keeps
   partners in opposite groups.
 - **Every arrangement.** The number of arrangements is worked out correctly. If it's no more than
   `--shuffles`, each is tried exactly once, the real one isn't first, and at least one counts as
   extreme. Otherwise there are exactly `--shuffles` shuffles.
-- **The limit.** No run makes more than 1,000,000 shuffles. One that's drawn has as many as `--shuffles`
-  asked for, or as many as there are arrangements if that's fewer. The check for too many is exact. The
-  refusal's exit code and words, and that it comes second to a mistake in the file, are only tested.
+- **The limit.** No run makes more than 1,000,000 shuffles, and none is cut short to fit. The check for too
+  many is exact. The refusal's exit code, and that it comes second to a mistake in the file, are only tested.
 - **Counting.** The averages or medians of each shuffle's own groups, and their difference, are worked
   out with no rounding. A shuffle counts exactly when its difference is at least as extreme as the real
   one, ties included, and the total is the number that count. Every measurement takes part, far out or
-  not, and the shuffles and their order don't depend on the comparison.
-- **Medians and a bad flight.** With at least three measurements in each group, making the largest
-  measurement larger or the smallest smaller changes no arrangement's difference of medians, and so not
-  which shuffles count. The proof compares two studies that are written with equally many decimals.
-- **Far out.** Given a group in order of size, just the measurements that the rule calls far out are
-  picked. Handing it each real group, and the line in the summary, are only tested.
-- **Rounding.** Enough decimal places are chosen that a real difference only rounds to zero if it is.
-  With medians, and measurements of up to four decimals, enough are chosen for any number that's a whole
-  or a half in the measurements' last place. Writing the digits is only tested.
-- **The pile** has one dot for each shuffle, and no two dots of a bin get the same number in it. Turning
-  those numbers into positions is only tested.
-- **Splitting a bin** at the dashed line leaves no bin with both colors, makes none fuller, and moves
-  no dot by more than one bin. That supposes that the bins came in the order of their differences, which
-  is only tested, as is the shading itself.
-- **Saving.** The only file that's written is `--out`, and only after it has passed a check against
-  what was read. That this check knows the measurements' file is only tested.
+  not, and the shuffles and their order are the same for averages and medians.
+- **Medians and a bad flight.** With at least three measurements in each group, making the whole study's
+  largest measurement larger, or its smallest smaller, doesn't change which shuffles count. The proof
+  supposes that the number of decimals stays the same. A bad flight in place of any other measurement
+  can still change the count, and the verdict.
+- **Far out.** The check finds just the measurements that NOTES.md calls far out. That it's given each real
+  group, in order of size, is only tested.
+- **Rounding.** A real difference is only rounded to zero if it is zero. Medians and their differences get
+  enough decimals to need no rounding, if no measurement has more than four.
+- **The pile** has one dot for each shuffle, and no two dots of a stack get the same place in it. Where
+  those places are drawn, and so that no dot hides another, is only tested.
+- **Red and gray dots.** A stack at the dashed line that would have both colors is split, so that none has
+  both, none gets fuller, and no dot moves further than the next stack. That supposes that the stacks came
+  in the order of their differences, which is only tested.
+- **Saving.** The only file that's written is `--out`, and only after a check that it isn't the
+  measurements' file. That the check recognizes that file is only tested. It can't if a pipe has changed
+  the measurements on the way.
 
-The proofs stop at these numbers and lists. All that turns them into words or a picture is only
-tested.
+**It isn't proved that a file is read as you meant it.** The proofs take cells and rows as Stet's CSV library
+splits them, with any separator that fits the rules. So with picked columns, a comma too many or a missing
+heading can put the wrong numbers under a name, and two ditto marks (`"`) in the notes can hide a row, all
+with no warning. Check the summary's counts and averages against your sheet. REVIEWS.md has examples.
 
 ## What's only tested
-- That the other options reach the code above, and that the check on `--out` sees through links and
-  standard input.
+- That the options, apart from `--shuffles`, reach the code above, and that the check on `--out` sees
+  through links and standard input.
 - Which mistake is reported, and its line number, with each separator and way of quoting.
 - That a wrong `--first` or `--second` is reported before any mistake in the file, and which names are
   listed when one is missing.
