@@ -77,3 +77,69 @@ Each of these is a named gap or looks deliberate, but was seen and could hurt a 
 7. **Names that look alike may not match.** With a no-break space in the file's name for it, the message is
    `no column is named "Long wings", and the first row has "Long wings", "Short"`. The same goes for a `ü`
    that's stored as two characters.
+
+## 2027-01-09, at a6f63da
+
+A second look at the same code, where the review above didn't go. Two bugs, both in what's written for the
+class to read. Neither changes a count or a verdict. The findings above are still open.
+
+### What was tried
+- 120 generated animations, stepped through in Chromium: 1,583 scenes and 970 steps of the counting. Group
+  sizes, partners, their lines, rings, labels, each acted-out shuffle's dot and the running count were right.
+- 14 finished pictures of odd studies: all equal, yes-and-no, an outlier, groups far apart, one shuffle,
+  large numbers, long units and right-to-left names. Playing in real time, with up to a million dots.
+- 4,000 generated files with one planted mistake, among blank lines and cells of several lines, picked or
+  not. Each was refused at the right line, except that lines ending in a bare CR are refused for that first.
+- 500 studies for rule 10, where the moved measurement also gains decimals, which the proof leaves out. It held.
+- About 40 odd files and options, and 28 ways to read and save: a hard link, `<(…)`, closed streams, a write
+  that fails part way, and six runs onto one file. `--out` never harmed the input or left half a picture.
+- Time and memory for 11 large studies, such as 1 against 20,000, or a million shuffles with 16 decimals and
+  an outlier. Each took under 6 s and 1 GB, and medians were never slower than averages.
+
+### Bugs, worst first
+**1. Pairs that change little can be rounded so far that the picture contradicts itself.** Ten things of
+different sizes are weighed twice. Run this with `--paired --unit g`:
+
+    Before,After
+    152,151
+    480,479
+    311,311
+    205,204
+    398,398
+    267,266
+    176,176
+    433,432
+    350,349
+    289,289
+
+- Right: the averages are 306.1 and 305.5, and the difference is +0.6 g. A label should agree with the place
+  that it marks on the number line, and the slow shuffles should show the differences that their dots record.
+  NOTES.md doesn't say how many decimals an average gets, but a class can't follow or check these.
+- Seen: the summary has "averaging 306 g" for both groups, and then "The real difference is +1 g." In the
+  picture, the line labeled "real difference +1 g" stands on the tick labeled +0.6. All 42 shuffles that are
+  acted out read "difference 0 g", over a pile that runs from −0.6 to +0.6. The count, 32 of 1,024, is right.
+
+**2. A long title in capitals is cut off at both ends.** This is small, and depends on the viewer's font. Run
+examples/helicopters.csv with `--title "DO LONGER WINGS MAKE A PAPER HELICOPTER COME DOWN MORE SLOWLY?"`.
+- Right: the whole title shows, as a longer one in small letters does, by shrinking.
+- Seen: in Chromium, with DejaVu Sans as the system's font, it's 1,259 pixels wide in a picture of 1,200, and
+  reads "O LONGER WINGS … MORE SLOWLY". It fits in Liberation Sans, which has Arial's widths.
+
+### For the owner to decide
+Each of these is a named gap or looks deliberate, but was seen and could hurt a user.
+1. **A spreadsheet's rounding breaks ties, and can change the verdict.** With medians, 10, 5, 5, 10, 8, 7
+   against 4, 6, 4, 7, 4, 7 gives 15.2%, "It could be luck." Make each an average of three tries, by dividing
+   by 3 and exporting 15 digits (`3.33333333333333`), and it's 4.1%, "Luck alone seldom does this." With
+   averages, 8, 9, 5, 8, 8, 6 against 7, 5, 5, 7, 4, 5 goes from 7.1% to 3.9%. The verdict changed in 46 of
+   1,500 such small studies. That follows SPEC.md and rule 4. Should README.md advise using the totals?
+2. **A row that's too short is misread too,** which bears on the open question in NOTES.md. Under
+   `Student,Long,Short`, picking `Long` and `Short` without `--paired`, the nameless row `2.73,2.24` puts 2.24
+   in Long and drops 2.73. With the other three rows of the first review's bug 1, given names, 2.9% becomes 14.3%.
+3. **Any two columns of numbers are taken for two groups.** Under `Group,Time`, with the groups coded 1 and 2,
+   the codes are compared with the times: "Luck alone hardly ever does this." README.md doesn't warn of that layout.
+4. **A big difference against the chosen `--tail` "could easily be luck".** Where every Long beats every Short,
+   `--tail lower` gives 70 of 70, and nothing points out that the difference went the other way. Swapping
+   `--first` and `--second` is enough to cause it.
+5. **Large runs are worse than "jerky".** Chromium played 2,000 dots at 60 frames a second, and 92,378 at two or
+   three. It hadn't loaded a million after 100 s. With all 184,756 arrangements of 10 against 10, a dot is
+   half a pixel wide, and the 38 red ones of one study couldn't be seen.
