@@ -323,3 +323,19 @@ test "a wrong pick is reported before any mistake in the file" with scenarios {
       == refusal(2, "--first and --second {message}")
   })
 }
+
+const long_and_short = "--first Long --second Short"
+
+test "a row that's longer than the first row gives no answer" with scenarios {
+  (file, line) = each(
+    ("Long,Short\n1,2.41,2.18\n2,2.73,2.24\n3,2.58,2.25\n4,2.66,2.29\n", 2),
+    ("Date,Long,Short\nJan 8, 2027,2.41,2.18\n", 2),
+    ("Student;Long;Short\nAnn;2,41;2,18\nBo;;2,73;2,24\nCy;2,58;2,25\n", 3),
+    ("Student,Long,Short\nAnn,2.41,2.18\nCy,2.58,2.25\nBo,2,73,\n", 4),
+  )
+  with_tool(() => {
+    ran = run_command("{long_and_short} -o out.svg", input: file)
+    expect ran.exit_code == 1 and ran.stdout == "" and read_file("out.svg") is none
+    expect ran.stderr.starts_with("luck: line {line}: there are more cells than in the first row")
+  })
+}
