@@ -171,8 +171,6 @@ fn could_be_halves(left: Str, right: Str) -> Bool {
 
 // A stray comma makes a row too long, and can push a measurement out past the picked columns.
 fn Columns.may_be_shifted(self, record: [Text]) -> Bool {
-  claim result == has_stray_comma(record.map(cell => cell.bytes), max(@first, @second), @count)
-
   if record.size <= @count { return false }
   cells = record.map(cell => tidy(cell))
   next = max(@first, @second) + 1
@@ -203,7 +201,7 @@ fn read_row(record: [Text], line: Size) -> Row? {
 fn read_record(record: [Text], line: Size, separator: csv.Separator, columns: Columns?) -> Row? {
   spec bytes = record.map(cell => cell.bytes)
   claim if succeeds and result is some(row) { row.first != "" or row.second != "" }
-  claim succeeds == fit([bytes], separator, columns)
+  claim succeeds == fit([bytes], columns)
   claim if succeeds {
     rows_in([bytes], columns) == if result is some(row) { contents([row]) } else { [] }
   }
@@ -215,7 +213,7 @@ fn read_record(record: [Text], line: Size, separator: csv.Separator, columns: Co
 
 fn read_rows(text: Str, separator: csv.Separator, columns: Columns?) -> List<Row> {
   spec records = records_of(text, separator)
-  claim succeeds == (is_csv(text, separator) and fit(records, separator, columns))
+  claim succeeds == (is_csv(text, separator) and fit(records, columns))
   claim if succeeds { contents(result) == rows_in(records, columns) }
   claim if succeeds {
     every row in result { row.first != "" or row.second != "" }
@@ -230,10 +228,10 @@ fn read_rows(text: Str, separator: csv.Separator, columns: Columns?) -> List<Row
       and not reader.has_failed()
     invariant is_csv(text, separator)
       == csv.is_table(reader.remaining(), separator, system.no_limit)
-    invariant fit(records, separator, columns) == fit(rest, separator, columns)
+    invariant fit(records, columns) == fit(rest, columns)
     invariant rows_in(records, columns) == contents(rows) + rows_in(rest, columns)
 
-    proof one_more_record(reader.row.map(cell => cell.bytes), rest, separator, columns)
+    proof one_more_record(reader.row.map(cell => cell.bytes), rest, columns)
     if read_record(reader.row, reader.line, separator, columns) is some(row) { rows.push(row) }
   }
 

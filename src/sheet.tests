@@ -261,9 +261,10 @@ const clutter: List<Text> = [
   "", "", "Ann", "7", "1.200", "2,5", "n/a", "Lee, Ann", "a;b", "a|b", "a\tb", "8.1.2027",
 ]
 
-// Puts the two columns anywhere among up to four others, in either order.
-fn Layout.wide_file(self, rows: [(Text, Text)], seed: Int) -> Text {
-  var rng = random.new(seed), file: Text = if @has_blank_start { "\u{feff} \n" } else { "" }
+// Puts the two columns anywhere among up to four others, in either order. Returns each row's cells
+// as they're written, starting with the names.
+fn Layout.wide_rows(self, rows: [(Text, Text)], seed: Int) -> List<List<Text>> {
+  var rng = random.new(seed), written = List<List<Text>>()
   var order = List.filled_by(2 + rng.below(5), at => at)
   rng.shuffle(edit order)
   for (first, second) in [@names()] + rows {
@@ -278,12 +279,23 @@ fn Layout.wide_file(self, rows: [(Text, Text)], seed: Int) -> Text {
 
     // The first row keeps its blank names, as a spreadsheet's does.
     while @has_short_rows and first != @names().0 and cells.last() == "" { _ = cells.pop() }
-    file.add(cells.map(cell => @cell(cell)).join(@separator.text))
+    written.push(cells.map(cell => @cell(cell)))
+  }
+
+  written
+}
+
+fn Layout.wide_file(self, rows: [List<Text>]) -> Text {
+  var file: Text = if @has_blank_start { "\u{feff} \n" } else { "" }
+  for cells in rows {
+    file.add(cells.join(@separator.text))
     file.add(if @has_crlf { "\r\n" } else { "\n" })
   }
 
   file
 }
+
+fn Layout.picks(self) -> Picks { Picks { first: @names().0, second: @names().1 } }
 
 test "picked columns are read or refused just as a file of those two is" (
   rows: List<(Written?, Written?)>,
@@ -294,12 +306,29 @@ test "picked columns are read or refused just as a file of those two is" (
 ) {
   var cells = layout.cells(rows + [last_row])
   if typo_at is some(at) { cells[Int(at) % cells.size].1 = "2s" }
-  picks = Picks { first: layout.names().0, second: layout.names().1 }
-  (wide, narrow) = (layout.wide_file(cells, seed), layout.file(cells))
+  picks = layout.picks()
+  (wide, narrow) = (layout.wide_file(layout.wide_rows(cells, seed)), layout.file(cells))
 
   problem = problem_in(narrow, is_paired)
   expect problem_in(wide, is_paired, picks) == problem
   if problem is none {
     expect read(wide, is_paired, picks) == read(narrow, is_paired)
   }
+}
+
+test "a cell too many is refused on its own line, whatever it holds and wherever it stands" (
+  rows: List<(Written, Written?)>,
+  layout: Layout,
+  seed: Int,
+) {
+  measured = layout.cells(rows.map(row => (some(row.0), row.1)) + [last_row])
+  var sheet = layout.wide_rows(measured, seed), rng = random.new(seed)
+  (at, width) = (rng.below(measured.size), sheet[0].size)
+  edit row = sheet[at + 1]
+  while row.size <= width {
+    row.insert(rng.below(row.size + 1), layout.cell(clutter[rng.below(clutter.size)]))
+  }
+
+  expect problem_in(layout.wide_file(sheet), false, layout.picks())
+    == :stray_comma(layout.line_of(at))
 }

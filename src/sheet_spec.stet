@@ -91,29 +91,22 @@ spec fn just_two(records: [List<List<u8>>], first: Int, second: Int) -> List<Lis
   records.map(record => [record.get(first) else "", record.get(second) else ""])
 }
 
-spec fn is_word(cell: [u8]) -> Bool { cell.size > 0 and not is_numeral(cell, true) }
-
-// `last` is the rightmost picked column, and `count` is the number of cells in the first row.
-spec fn has_stray_comma(record: [List<u8>], last: Int, count: Int) -> Bool {
-  cells = record.map(cell => tidied(cell))
-  0 <= last < count < cells.size and is_numeral(cells[last + 1], false) and any at in 0..last + 1 {
-    (is_whole(cells[at]) and is_whole(cells[at + 1]))
-      or (is_word(cells[at]) and is_word(cells[at + 1]))
-  }
+spec fn is_blank(record: [List<u8>]) -> Bool {
+  every cell in record { tidied(cell).size == 0 }
 }
 
-spec fn are_aligned(records: [List<List<u8>>], separator: u8, last: Int, count: Int) -> Bool {
-  separator != ',' or every record in records { not has_stray_comma(record, last, count) }
+// No cell stands past the `count` columns of the first row, unless its whole record is blank.
+spec fn are_aligned(records: [List<List<u8>>], count: Int) -> Bool {
+  every record in records { record.size <= count or is_blank(record) }
 }
 
 // Whether it's clear which two cells of each record belong to the groups.
-spec fn has_columns(records: [List<List<u8>>], separator: u8, picks: Picks?) -> Bool {
+spec fn has_columns(records: [List<List<u8>>], picks: Picks?) -> Bool {
   picked = picks else return has_two_columns(records)
   names = names_in(records)
-  last = max(position_of(names, picked.first), position_of(names, picked.second))
   has_once(names, picked.first)
     and has_once(names, picked.second)
-    and are_aligned(records, separator, last, names.size)
+    and are_aligned(records, names.size)
 }
 
 spec fn chosen(records: [List<List<u8>>], picks: Picks?) -> List<List<List<u8>>> {
@@ -153,9 +146,9 @@ spec fn is_named_by(study: Study, picks: Picks?) -> Bool {
 }
 
 // `has_columns` and the chosen rows again, once the columns have been found.
-spec fn fit(records: [List<List<u8>>], separator: u8, columns: Columns?) -> Bool {
+spec fn fit(records: [List<List<u8>>], columns: Columns?) -> Bool {
   found = columns else return has_two_columns(records)
-  are_aligned(records, separator, max(found.first, found.second), found.count)
+  are_aligned(records, found.count)
 }
 
 spec fn rows_in(records: [List<List<u8>>], columns: Columns?) -> List<Cells> {
@@ -163,14 +156,8 @@ spec fn rows_in(records: [List<List<u8>>], columns: Columns?) -> List<Cells> {
   filled_rows(just_two(records, found.first, found.second))
 }
 
-proof fn one_more_record(
-  record: [List<u8>],
-  rest: [List<List<u8>>],
-  separator: u8,
-  columns: Columns?,
-) {
-  claim fit([record] + rest, separator, columns)
-    == (fit([record], separator, columns) and fit(rest, separator, columns))
+proof fn one_more_record(record: [List<u8>], rest: [List<List<u8>>], columns: Columns?) {
+  claim fit([record] + rest, columns) == (fit([record], columns) and fit(rest, columns))
   claim rows_in([record] + rest, columns) == rows_in([record], columns) + rows_in(rest, columns)
 }
 
@@ -290,7 +277,7 @@ spec fn is_clear(text: [u8], separator: u8, is_paired: Bool, picks: Picks?) -> B
   opaque
   records = records_of(text, separator)
   is_csv(text, separator)
-    and has_columns(records, separator, picks)
+    and has_columns(records, picks)
     and are_clear(filled_rows(chosen(records, picks)), separator == ';', is_paired)
 }
 
