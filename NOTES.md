@@ -1,10 +1,7 @@
 # Notes
 
 ## Open questions about the spec
-- With `--first` and `--second`, should a row that has more cells than the first row ever be refused?
-  The ticket ignores the other columns, but `Ann,2,41,2.18,` under `Student,Long,Short,Notes` would
-  then be read as 2 and 41, against rule 6. For now such a row is refused only where a stray comma may
-  have moved its measurements, as set out below.
+None.
 
 ## Rules that must always hold
 1. Every shuffle uses each of our measurements once, and leaves both groups the size they were.
@@ -24,6 +21,7 @@
 11. A far-out measurement is only pointed out. It's shuffled and counted like any other.
 12. Picking two columns gives the same summary and picture as a file with just those two, in that order.
 13. Partners come from the same row, whether or not their columns were picked.
+14. With picked columns, a row that's too long never gives us an answer.
 
 ## Other rules
 - A file needs exactly two columns, unless `--first` and `--second` pick two, and a first row that names
@@ -32,10 +30,8 @@
 - A picked name has to be that of exactly one column, in the first row that isn't wholly blank. Spaces are
   tidied in both before they're compared, so a name of only spaces is empty. The rules below for blanks
   and numbers then look only at the picked columns, but the whole file has to be well-formed CSV.
-- With picked columns and commas between cells, a row with more cells than the first row is refused if
-  a stray comma may have moved its measurements. That's when the cell after the rightmost picked column
-  is a number, and two neighbors up to there are both whole numbers (`2,41`) or both words (`Lee, Ann`).
-  Any other cells past the first row's end are ignored.
+- With picked columns, a row is too long if it has more cells than the first row, even empty ones, unless
+  it's wholly blank. A blank heading counts as a cell. The cells that a shorter row lacks are blank.
 - Commas, semicolons, tabs or bars separate cells. Blank rows are skipped, and so are blank cells,
   except that half a pair is refused.
 - A measurement is a plain decimal of any length, with no unit, exponent or thousands mark. Its

@@ -294,7 +294,7 @@ test "a mistake in a class's sheet is explained" with scenarios {
     (
       "--first Long --second Short",
       class_sheet.replace("2.41", "2,41"),
-      "line 2: there are more cells than in the first row, so take out any stray comma, as in 2,41, or else name the extra column",
+      "line 2: there are more cells than in the first row, so give every column a heading, take out any stray separator, such as the comma in 2,41, and put quotes around text that has one",
     ),
     ("--first A --second B", "A,B,A\n1,2,3\n", `line 1: more than one column is named "A"`),
     (

@@ -17,7 +17,7 @@ pub type Problem =
   | extra_column(line: Size)
   | no_column(line: Size, missing: List<Text>, names: List<Text>)
   | repeated_name(line: Size, name: Text)
-  | stray_comma(line: Size)
+  | long_row(line: Size)
   | not_a_number(line: Size, cell: Text)
   | unclear_mark(line: Size, cell: Text)
   | no_partner(line: Size)
@@ -35,7 +35,7 @@ pub fn Problem.message(self) -> Text {
       "line {line}: there are more than two columns, so pick two by name with --first and --second"
     :no_column(line, missing, names) => "line {line}: no column is named {quoted(missing, " or ")}, and the first row has {quoted(names, ", ")}"
     :repeated_name(line, name) => "line {line}: more than one column is named \"{name}\""
-    :stray_comma(line) => "line {line}: there are more cells than in the first row, so take out any stray comma, as in 2,41, or else name the extra column"
+    :long_row(line) => "line {line}: there are more cells than in the first row, so give every column a heading, take out any stray separator, such as the comma in 2,41, and put quotes around text that has one"
     :not_a_number(line, cell) => "line {line}: \"{cell}\" isn't a plain number, such as 2.35"
     :unclear_mark(line, cell) => "line {line}: \"{cell}\" could have a thousands mark, so take the mark out if it is one, or else add a 0 at the end"
     :no_partner(line) => "line {line}: a pair needs a measurement in both columns"
@@ -164,22 +164,9 @@ fn Columns.cut(self, record: [Text]) -> List<Text> {
   [record.get(@first) else "", record.get(@second) else ""]
 }
 
-// Whether these could be the halves of one cell, such as 2,41 or Lee, Ann.
-fn could_be_halves(left: Str, right: Str) -> Bool {
-  (reads_as_whole(left) and reads_as_whole(right)) or (is_name(left) and is_name(right))
-}
-
-// A stray comma makes a row too long, and can push a measurement out past the picked columns.
-fn Columns.may_be_shifted(self, record: [Text]) -> Bool {
-  if record.size <= @count { return false }
-  cells = record.map(cell => tidy(cell))
-  next = max(@first, @second) + 1
-  if read_numeral(cells[next], false) is none { return false }
-  for at in 0..next {
-    if could_be_halves(cells[at], cells[at + 1]) { return true }
-  }
-
-  false
+// A cell too many may have moved the measurements, even if the last cell is empty.
+fn Columns.is_too_long(self, record: [Text]) -> Bool {
+  record.size > @count and record.any(cell => not tidy(cell).is_empty())
 }
 
 // Returns none for a blank row.
@@ -198,7 +185,7 @@ fn read_row(record: [Text], line: Size) -> Row? {
 }
 
 // Reads the picked columns of a record, or all of it if there are none.
-fn read_record(record: [Text], line: Size, separator: csv.Separator, columns: Columns?) -> Row? {
+fn read_record(record: [Text], line: Size, columns: Columns?) -> Row? {
   spec bytes = record.map(cell => cell.bytes)
   claim if succeeds and result is some(row) { row.first != "" or row.second != "" }
   claim succeeds == fit([bytes], columns)
@@ -207,7 +194,7 @@ fn read_record(record: [Text], line: Size, separator: csv.Separator, columns: Co
   }
 
   picked = columns else return read_row(record, line)
-  if separator == ',' and picked.may_be_shifted(record) { fail Problem.stray_comma(line) }
+  if picked.is_too_long(record) { fail Problem.long_row(line) }
   read_row(picked.cut(record), line)
 }
 
@@ -232,7 +219,7 @@ fn read_rows(text: Str, separator: csv.Separator, columns: Columns?) -> List<Row
     invariant rows_in(records, columns) == contents(rows) + rows_in(rest, columns)
 
     proof one_more_record(reader.row.map(cell => cell.bytes), rest, columns)
-    if read_record(reader.row, reader.line, separator, columns) is some(row) { rows.push(row) }
+    if read_record(reader.row, reader.line, columns) is some(row) { rows.push(row) }
   }
 
   rows

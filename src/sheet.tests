@@ -211,7 +211,7 @@ fn pick(file: Str, first: Str = "A", second: Str = "B", is_paired: Bool = false)
 
 expect pick("Who,B,,Who, A \nAnn,1,x,,2\nBo,3\n") == read("A,B\n2,1\n,3\n", false)
 expect pick(" \n,,\nWho,A,B\nAnn,1,2\nBo,,\nCy\n", is_paired: true) == read("A,B\n1,2\n", true)
-expect pick("A,B\n1.5,2.5,7\n1,2,windy\n") == read("A,B\n1.5,2.5\n1,2\n", false)
+expect pick("A,B\n1.5,2.5,7\n1,2,windy\n") fails :long_row(2)
 expect pick("A,B,Notes; more|less\n1,2,a;3|4\n") == read("A,B\n1,2\n", false)
 
 // Only the picked columns can suggest thousands.
@@ -248,13 +248,19 @@ test "a missing name is reported with the names that were meant, whatever the se
 test "a stray comma can't put the wrong number in a picked column" {
   row = each("Bo,1,2,41,2,18,", "Bo,1,2,41,2.18,", "Bo,1,2.41,2,18,windy", "Lee, Bo,1,2.41,2.18,")
   (first, second) = each(("A", "B"), ("B", "A"))
-  expect pick("Who,Try,A,B,Notes\nAnn,1,2.5,2.1,\n{row}\n", first, second) fails :stray_comma(3)
+  expect pick("Who,Try,A,B,Notes\nAnn,1,2.5,2.1,\n{row}\n", first, second) fails :long_row(3)
 }
 
-test "other cells past the end of the first row are ignored" {
-  expect pick("Who,Team,A,B,Notes\nAnn,Red,24,21,windy, again\n") == read("A,B\n24,21\n", false)
-  expect pick("Who,A,B,C,Notes\nAnn,2.4,2.1,3,windy, again\n") == read("A,B\n2.4,2.1\n", false)
-  expect pick(each("A,B\n1,2,,\n", "A,B,\n1,2,3\n", "A;B\n1;2;3\n")) == read("A,B\n1,2\n", false)
+test "cells past the end of the first row are refused, even if they're empty or a note's" {
+  expect pick("Who,Team,A,B,Notes\nAnn,Red,24,21,windy, again\n") fails :long_row(2)
+  expect pick("Who,A,B,C,Notes\nAnn,2.4,2.1,3,windy, again\n") fails :long_row(2)
+  expect pick(each("A,B\n1,2,,\n", "A,B,\n1,2,3,\n", "A;B\n1;2;3\n")) fails :long_row(2)
+  expect pick("Who,A,B\nAnn,1,2\nBo,,,3\n") fails :long_row(3)
+}
+
+test "a blank heading makes a column, and a wholly blank row may have any length" {
+  file = each("A,B,\n1,2,3\n", ",,,\nA,B\n1,2\n", "A;B\n; ;\"\";\u{a0}\n1;2\n")
+  expect pick(file) == read("A,B\n1,2\n", false)
 }
 
 const clutter: List<Text> = [
@@ -329,6 +335,5 @@ test "a cell too many is refused on its own line, whatever it holds and wherever
     row.insert(rng.below(row.size + 1), layout.cell(clutter[rng.below(clutter.size)]))
   }
 
-  expect problem_in(layout.wide_file(sheet), false, layout.picks())
-    == :stray_comma(layout.line_of(at))
+  expect problem_in(layout.wide_file(sheet), false, layout.picks()) == :long_row(layout.line_of(at))
 }
