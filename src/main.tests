@@ -339,3 +339,34 @@ test "a row that's longer than the first row gives no answer" with scenarios {
     expect ran.stderr.starts_with("luck: line {line}: there are more cells than in the first row")
   })
 }
+
+test "ditto marks give no answer" with scenarios {
+  (file, line) = each(
+    (
+      "Student,Long,Short,Notes\nAnn,2.41,2.18,windy\nBo,2.73,2.24,\"\nCy,2.58,2.25,\"\nDee,2.66,2.29,\n",
+      3,
+    ),
+    (
+      "Student,Day,Room,Long,Short\nAnn,Mon,gym,2.41,2.18\nCy,Tue,hall,2.58,2.25\nBo,\",\",2.73,2.24\n",
+      4,
+    ),
+    ("Student\tLong\tShort\nAnn\t2.41\t2.18\nBo\t\"\t\"\n", 3),
+  )
+  with_tool(() => {
+    ran = run_command("{long_and_short} {each("--paired", "")} -o out.svg", input: file)
+    expect ran.exit_code == 1 and ran.stdout == "" and read_file("out.svg") is none
+    expect ran.stderr.starts_with("luck: line {line}: ditto marks (\") have to be written out")
+  })
+}
+
+test "quoted notes, short rows and long blank ones are still read" with scenarios {
+  file =
+    "Student,Long,Short,Notes; weather\nAnn,2.41,2.18,\"windy, cold\nsecond try\"\nBo,2.73,2.24\n"
+      + ",,,,,,\n\"Lee, Cy\",2.58,2.25,\"a 5\"\" clip\"\nDee,2.66,2.29,calm; dry\nEli,2.20,2.31,\"\"\n"
+      + "Fay,2.52\n"
+  with_tool(() => {
+    ran = run_command("{long_and_short} -o out.svg", input: file)
+    expect ran.exit_code == 0 and ran.stdout == ""
+    expect ran.stderr.contains("10 of 462 shuffles (2.2%)")
+  })
+}
