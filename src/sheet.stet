@@ -185,10 +185,10 @@ fn read_row(record: [Text], line: Size) -> Row? {
 }
 
 // Reads the picked columns of a record, or all of it if there are none.
-fn read_record(record: [Text], line: Size, columns: Columns?) -> Row? {
+fn read_record(record: [Text], line: Size, separator: csv.Separator, columns: Columns?) -> Row? {
   spec bytes = record.map(cell => cell.bytes)
   claim if succeeds and result is some(row) { row.first != "" or row.second != "" }
-  claim succeeds == fit([bytes], columns)
+  claim succeeds == fit([bytes], separator, columns)
   claim if succeeds {
     rows_in([bytes], columns) == if result is some(row) { contents([row]) } else { [] }
   }
@@ -200,7 +200,7 @@ fn read_record(record: [Text], line: Size, columns: Columns?) -> Row? {
 
 fn read_rows(text: Str, separator: csv.Separator, columns: Columns?) -> List<Row> {
   spec records = records_of(text, separator)
-  claim succeeds == (is_csv(text, separator) and fit(records, columns))
+  claim succeeds == (is_csv(text, separator) and fit(records, separator, columns))
   claim if succeeds { contents(result) == rows_in(records, columns) }
   claim if succeeds {
     every row in result { row.first != "" or row.second != "" }
@@ -215,11 +215,11 @@ fn read_rows(text: Str, separator: csv.Separator, columns: Columns?) -> List<Row
       and not reader.has_failed()
     invariant is_csv(text, separator)
       == csv.is_table(reader.remaining(), separator, system.no_limit)
-    invariant fit(records, columns) == fit(rest, columns)
+    invariant fit(records, separator, columns) == fit(rest, separator, columns)
     invariant rows_in(records, columns) == contents(rows) + rows_in(rest, columns)
 
-    proof one_more_record(reader.row.map(cell => cell.bytes), rest, columns)
-    if read_record(reader.row, reader.line, columns) is some(row) { rows.push(row) }
+    proof one_more_record(reader.row.map(cell => cell.bytes), rest, separator, columns)
+    if read_record(reader.row, reader.line, separator, columns) is some(row) { rows.push(row) }
   }
 
   rows

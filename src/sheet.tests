@@ -337,3 +337,22 @@ test "a cell too many is refused on its own line, whatever it holds and wherever
 
   expect problem_in(layout.wide_file(sheet), false, layout.picks()) == :long_row(layout.line_of(at))
 }
+
+test "ditto marks are never read, in any cells of a sheet that's typed by hand" (
+  rows: List<(Written?, Written?)>,
+  some_layout: Layout,
+  seed: Int,
+) {
+  layout = Layout { ..some_layout, dress: :bare }
+  var sheet = layout.wide_rows(layout.cells(rows + [last_row]), seed), rng = random.new(seed)
+  for _ in 0..1 + rng.below(4) {
+    edit row = sheet[rng.below(sheet.size)]
+    if row.size == 0 { row.push("") }
+
+    // They often come side by side.
+    from = rng.below(row.size)
+    for edit cell in row[from..min(from + 1 + rng.below(2), row.size)] { cell = "\"" }
+  }
+
+  expect problem_in(layout.wide_file(sheet), false, layout.picks()) is not none
+}

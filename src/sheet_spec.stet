@@ -100,13 +100,39 @@ spec fn are_aligned(records: [List<List<u8>>], count: Int) -> Bool {
   every record in records { record.size <= count or is_blank(record) }
 }
 
+spec fn is_break(byte: u8, separator: u8) -> Bool {
+  byte == separator or byte == '\n' or byte == '\r'
+}
+
+// A ditto mark is a quote that's alone in its cell. So what two of them enclose begins and ends,
+// spaces aside, with a separator or a line break.
+spec fn opens_with_break(cell: [u8], separator: u8) -> Bool {
+  at = cell.find_where(byte => is_break(byte, separator)) else return false
+  tidied(cell[..at]).size == 0
+}
+
+spec fn closes_with_break(cell: [u8], separator: u8) -> Bool {
+  at = cell.find_last_where(byte => is_break(byte, separator)) else return false
+  tidied(cell[at + 1..]).size == 0
+}
+
+// `first` and `second` are the picked columns.
+spec fn has_ditto(record: [List<u8>], separator: u8, first: Int, second: Int) -> Bool {
+  any at, cell in record {
+    opens_with_break(cell, separator)
+      and ((at != first and at != second) or closes_with_break(cell, separator))
+  }
+}
+
 // Whether it's clear which two cells of each record belong to the groups.
-spec fn has_columns(records: [List<List<u8>>], picks: Picks?) -> Bool {
+spec fn has_columns(records: [List<List<u8>>], separator: u8, picks: Picks?) -> Bool {
   picked = picks else return has_two_columns(records)
   names = names_in(records)
+  (first, second) = (position_of(names, picked.first), position_of(names, picked.second))
   has_once(names, picked.first)
     and has_once(names, picked.second)
     and are_aligned(records, names.size)
+    and every record in records { not has_ditto(record, separator, first, second) }
 }
 
 spec fn chosen(records: [List<List<u8>>], picks: Picks?) -> List<List<List<u8>>> {
@@ -146,9 +172,10 @@ spec fn is_named_by(study: Study, picks: Picks?) -> Bool {
 }
 
 // `has_columns` and the chosen rows again, once the columns have been found.
-spec fn fit(records: [List<List<u8>>], columns: Columns?) -> Bool {
+spec fn fit(records: [List<List<u8>>], separator: u8, columns: Columns?) -> Bool {
   found = columns else return has_two_columns(records)
   are_aligned(records, found.count)
+    and every record in records { not has_ditto(record, separator, found.first, found.second) }
 }
 
 spec fn rows_in(records: [List<List<u8>>], columns: Columns?) -> List<Cells> {
@@ -156,8 +183,14 @@ spec fn rows_in(records: [List<List<u8>>], columns: Columns?) -> List<Cells> {
   filled_rows(just_two(records, found.first, found.second))
 }
 
-proof fn one_more_record(record: [List<u8>], rest: [List<List<u8>>], columns: Columns?) {
-  claim fit([record] + rest, columns) == (fit([record], columns) and fit(rest, columns))
+proof fn one_more_record(
+  record: [List<u8>],
+  rest: [List<List<u8>>],
+  separator: u8,
+  columns: Columns?,
+) {
+  claim fit([record] + rest, separator, columns)
+    == (fit([record], separator, columns) and fit(rest, separator, columns))
   claim rows_in([record] + rest, columns) == rows_in([record], columns) + rows_in(rest, columns)
 }
 
@@ -277,7 +310,7 @@ spec fn is_clear(text: [u8], separator: u8, is_paired: Bool, picks: Picks?) -> B
   opaque
   records = records_of(text, separator)
   is_csv(text, separator)
-    and has_columns(records, picks)
+    and has_columns(records, separator, picks)
     and are_clear(filled_rows(chosen(records, picks)), separator == ';', is_paired)
 }
 
