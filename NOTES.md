@@ -21,7 +21,7 @@ None.
 11. A far-out measurement is only pointed out. It's shuffled and counted like any other.
 12. Picking two columns gives the same summary and picture as a file with just those two, in that order.
 13. Partners come from the same row, whether or not their columns were picked.
-14. With picked columns, a row that's too long never gives us an answer.
+14. With picked columns, neither a row that's too long nor a ditto mark ever gives us an answer.
 
 ## Other rules
 - A file needs exactly two columns, unless `--first` and `--second` pick two, and a first row that names
@@ -32,6 +32,10 @@ None.
   and numbers then look only at the picked columns, but the whole file has to be well-formed CSV.
 - With picked columns, a row is too long if it has more cells than the first row, even empty ones, unless
   it's wholly blank. A blank heading counts as a cell. The cells that a shorter row lacks are blank.
+- With picked columns, a quoted cell is taken for two ditto marks (`"`) if its text, spaces aside, begins
+  with the separator or a line break. In a picked column it has to end with one too. That holds in every
+  row, even the first or an otherwise blank one, and is reported before the row's length. A ditto mark
+  that has no partner is refused as a misplaced quote.
 - Commas, semicolons, tabs or bars separate cells. Blank rows are skipped, and so are blank cells,
   except that half a pair is refused.
 - A measurement is a plain decimal of any length, with no unit, exponent or thousands mark. Its

@@ -18,6 +18,7 @@ pub type Problem =
   | no_column(line: Size, missing: List<Text>, names: List<Text>)
   | repeated_name(line: Size, name: Text)
   | long_row(line: Size)
+  | ditto(line: Size)
   | not_a_number(line: Size, cell: Text)
   | unclear_mark(line: Size, cell: Text)
   | no_partner(line: Size)
@@ -36,6 +37,8 @@ pub fn Problem.message(self) -> Text {
     :no_column(line, missing, names) => "line {line}: no column is named {quoted(missing, " or ")}, and the first row has {quoted(names, ", ")}"
     :repeated_name(line, name) => "line {line}: more than one column is named \"{name}\""
     :long_row(line) => "line {line}: there are more cells than in the first row, so give every column a heading, take out any stray separator, such as the comma in 2,41, and put quotes around text that has one"
+    :ditto(line) =>
+      "line {line}: ditto marks (\") have to be written out, so put in what each stands for"
     :not_a_number(line, cell) => "line {line}: \"{cell}\" isn't a plain number, such as 2.35"
     :unclear_mark(line, cell) => "line {line}: \"{cell}\" could have a thousands mark, so take the mark out if it is one, or else add a 0 at the end"
     :no_partner(line) => "line {line}: a pair needs a measurement in both columns"
@@ -169,6 +172,32 @@ fn Columns.is_too_long(self, record: [Text]) -> Bool {
   record.size > @count and record.any(cell => not tidy(cell).is_empty())
 }
 
+// Two ditto marks (") are read as the quotes around one cell, which swallows all that's between
+// them. A picked cell has to look like that at both ends, since its name or number is checked
+// anyway.
+fn is_ditto(cell: Str, separator: csv.Separator, is_picked: Bool) -> Bool {
+  claim result
+    == (opens_with_break(cell, separator) and (not is_picked or closes_with_break(cell, separator)))
+
+  first = cell.bytes.find_where(byte => ends_cell(byte, separator)) else return false
+  last = cell.bytes.find_last_where(byte => ends_cell(byte, separator)) else panic("there's one")
+  tidy(cell[..first]).is_empty() and (not is_picked or tidy(cell[last + 1..]).is_empty())
+}
+
+fn ends_cell(byte: u8, separator: csv.Separator) -> Bool {
+  byte == separator or byte is '\n' | '\r'
+}
+
+fn Columns.finds_ditto(self, record: [Text], separator: csv.Separator) -> Bool {
+  claim result == has_ditto(record.map(cell => cell.bytes), separator, @first, @second)
+
+  for at, cell in record {
+    if is_ditto(cell, separator, at == @first or at == @second) { return true }
+  }
+
+  false
+}
+
 // Returns none for a blank row.
 fn read_row(record: [Text], line: Size) -> Row? {
   spec bytes = record.map(cell => cell.bytes)
@@ -194,6 +223,7 @@ fn read_record(record: [Text], line: Size, separator: csv.Separator, columns: Co
   }
 
   picked = columns else return read_row(record, line)
+  if picked.finds_ditto(record, separator) { fail Problem.ditto(line) }
   if picked.is_too_long(record) { fail Problem.long_row(line) }
   read_row(picked.cut(record), line)
 }

@@ -263,6 +263,26 @@ test "a blank heading makes a column, and a wholly blank row may have any length
   expect pick(file) == read("A,B\n1,2\n", false)
 }
 
+test "ditto marks are reported where their row starts, in any row and with any spaces" {
+  (separator, space) = (each(",", ";", "\t", "|"), each("", "  ", "\u{a0}"))
+  (rows, line) = each(
+    ("Who,A,B,\"_\nAnn,1,2,\"\nBo,3,4\n", 1),
+    ("Who,A,B,Notes\n\"Ann\nLee\",1,2\nBo,,,\"_\r\nCy,3,4,\"\r\n", 4),
+    ("Who,Day,A,B\nAnn,Mon,1,2\n\"_,\",3,4\n", 3),
+    ("Who,A,B\nAnn,1,2\nBo,3,\"_\n\",5,6\n", 3),
+    ("A,B,C,D\n1,2\n,,\"_,\"\n", 3),
+  )
+  file = rows.replace(",", separator).replace("_", space)
+  expect problem_in(file, false, Picks { first: "A", second: "B" }) == :ditto(line)
+}
+
+test "other quoted cells aren't taken for ditto marks" {
+  note = each("", " ", "\"\"", "; dry", "windy,", "windy\n", "a\n,b")
+  expect pick("A,B,Notes\n1,2,\"{note}\"\n") == read("A,B\n1,2\n", false)
+  expect pick("\"\nA\",B\n\"\n1\",\"2\n\"\n") == read("A,B\n1,2\n", false)
+  expect values_of("A\tB\n1\t2\n\"\t\"\n") == "1 2"  // Nothing is picked.
+}
+
 const clutter: List<Text> = [
   "", "", "Ann", "7", "1.200", "2,5", "n/a", "Lee, Ann", "a;b", "a|b", "a\tb", "8.1.2027",
 ]

@@ -299,7 +299,7 @@ spec fn is_fault_in(problem: Problem, rows: [Row], allows_comma: Bool) -> Bool {
     :empty_group(name) => rows.size > 0
       and ((name == rows[0].first and first_column(contents(rows[1..])).size == 0)
         or (name == rows[0].second and second_column(contents(rows[1..])).size == 0))
-    :not_text | :bad_csv(_) | :extra_column(_) | :long_row(_) => false
+    :not_text | :bad_csv(_) | :extra_column(_) | :long_row(_) | :ditto(_) => false
     :no_column(_, _, _) | :repeated_name(_, _) => false
   }
 }
