@@ -370,3 +370,12 @@ test "quoted notes, short rows and long blank ones are still read" with scenario
     expect ran.stderr.contains("10 of 462 shuffles (2.2%)")
   })
 }
+
+test "pieces of the names in a semicolon sheet aren't names" with scenarios {
+  file = "Time, long;Time, short\n2,41;2,18\n2,73;2,24\n"
+  message = `line 1: no column is named "Time" or "short", and the first row has "Time, long", "Time, short"`
+  with_tool(() => {
+    expect run_command("--first Time --second short -o out.svg", input: file) == refusal(1, message)
+    expect read_file("out.svg") is none
+  })
+}
