@@ -342,6 +342,32 @@ test "picked columns are read or refused just as a file of those two is" (
   }
 }
 
+test "a semicolon sheet's only names are its own, whatever commas it has" (
+  rows: List<(Written, Written?)>,
+  some_layout: Layout,
+  seed: Int,
+) {
+  layout = Layout { ..some_layout, separator: :semicolon, has_short_rows: false }
+  var rng = random.new(seed)
+  names = List.filled_by(2 + rng.below(3), at => {
+    ["Time {at}, long", "Try {at}, s, dry", "Who {at}"][rng.below(3)]
+  })
+
+  var sheet = [names] + List<List<Text>>()
+  for (first, second) in layout.cells(rows.map(row => (some(row.0), row.1)) + [last_row]) {
+    sheet.push(List.filled_by(names.size, at => layout.cell([first, second][at % 2])))
+    if rng.below(3) == 0 { sheet.push([["", " ", ";", "\"\""][rng.below(4)]]) }
+  }
+
+  pieces = names.join(";").split(',').map(piece => tidy(piece))
+  for first in pieces {
+    for second in pieces.filter(piece => piece != first) {
+      expect problem_in(layout.wide_file(sheet), false, Picks { first, second })
+        == :no_column(layout.line_of(-1), [first, second], names)
+    }
+  }
+}
+
 test "a cell too many is refused on its own line, whatever it holds and wherever it stands" (
   rows: List<(Written, Written?)>,
   layout: Layout,
