@@ -38,6 +38,8 @@ None.
   that has no partner is refused as a misplaced quote.
 - Commas, semicolons, tabs or bars separate cells. Blank rows are skipped, and so are blank cells,
   except that half a pair is refused.
+- With picked columns, commas don't separate the cells if every row that isn't blank has a semicolon
+  outside quotes, even if those are all in headings and notes. A row of only commas counts as blank.
 - A measurement is a plain decimal of any length, with no unit, exponent or thousands mark. Its
   decimal mark is a point, or also a comma in a file that's separated by semicolons. There, a number
   with exactly three decimals is refused if its mark could be for thousands: if the file has both marks,

@@ -358,6 +358,29 @@ fn read_separated(text: Str, separator: csv.Separator, is_paired: Bool, picks: P
 // The comma is last, since it may also be part of a name or a number.
 const separators: List<csv.Separator> = [';', '\t', '|', ',']
 
+fn is_blank_row(row: Str) -> Bool {
+  _ = read_header(row, ',') catch problem { return problem is :empty }
+  false
+}
+
+// Whether there are rows that aren't blank, and each has a semicolon outside quotes. A CSV reader
+// can't tell, since it needs the separator and drops the quotes.
+fn is_semicolon_sheet(file: [u8]) -> Bool {
+  text = file.utf8() else return false
+  var row_start = 0, is_quoted = false, has_semicolon = false
+  for at, byte in file {
+    if byte == '"' { is_quoted = not is_quoted }
+    if is_quoted { continue }
+    if byte == ';' { has_semicolon = true }
+    if byte == '\n' {
+      if not has_semicolon and not is_blank_row(text[row_start..=at]) { return false }
+      (row_start, has_semicolon) = (at + 1, false)
+    }
+  }
+
+  text.has(';') and (has_semicolon or is_blank_row(text[row_start..]))
+}
+
 fn starts_with_names(text: Str, separator: csv.Separator) -> Bool {
   header = read_header(text, separator) catch _ { return false }
   cells = header.names.filter(cell => not cell.is_empty())
@@ -373,9 +396,9 @@ fn likeliest_separator(text: Str) -> csv.Separator {
 
 // The same for a sheet of any width. It's the one that finds both names, or else splits the first
 // row and is on the most lines. The library's guess would take "Long, s;Short, s" for three names.
-fn likeliest_separator_for(text: Str, picks: Picks) -> csv.Separator {
+fn likeliest_separator_for(text: Str, picks: Picks, candidates: [csv.Separator]) -> csv.Separator {
   lines = text.lines()
-  separators.max_by(separator => {
+  candidates.max_by(separator => {
     names = read_header(text, separator).names catch _ { List<Text>() }
     has_both = names.has(picks.first) and names.has(picks.second)
     (has_both, names.size > 1, lines.count(line => line.has(separator)))
@@ -383,7 +406,12 @@ fn likeliest_separator_for(text: Str, picks: Picks) -> csv.Separator {
 }
 
 pub fn read(file: [u8], is_paired: Bool, picks: Picks? = none) -> Study {
-  spec allowed = ",;\t|".bytes
+  spec allowed = if picks is not none and is_semicolon_sheet(file) {
+    ";\t|".bytes
+  } else {
+    ",;\t|".bytes
+  }
+
   claim succeeds
     == (is_utf8(file) and any separator in allowed { is_clear(file, separator, is_paired, picks) })
   claim if succeeds {
@@ -395,14 +423,18 @@ pub fn read(file: [u8], is_paired: Bool, picks: Picks? = none) -> Study {
 
   text = file.utf8() else fail Problem.not_text
 
-  // A wrong separator leaves the right one inside some cell, which then isn't a number, or isn't
-  // the name that was picked.
-  for separator in separators {
+  // Cut at its commas, `Time, long;Time, short` over `2,41;2,18` would seem to have good columns.
+  rules_out_commas = picks is not none and is_semicolon_sheet(file)
+  candidates = separators.filter(separator => separator != ',' or not rules_out_commas)
+
+  // Any other wrong separator leaves the right one inside some cell, which then isn't a number, or
+  // isn't the name that was picked.
+  for separator in candidates {
     return read_separated(text, separator, is_paired, picks) catch _ { continue }
   }
 
   likeliest = match picks {
-    some(names) => likeliest_separator_for(text, names)
+    some(names) => likeliest_separator_for(text, names, candidates)
     none => likeliest_separator(text)
   }
 

@@ -212,7 +212,6 @@ fn pick(file: Str, first: Str = "A", second: Str = "B", is_paired: Bool = false)
 expect pick("Who,B,,Who, A \nAnn,1,x,,2\nBo,3\n") == read("A,B\n2,1\n,3\n", false)
 expect pick(" \n,,\nWho,A,B\nAnn,1,2\nBo,,\nCy\n", is_paired: true) == read("A,B\n1,2\n", true)
 expect pick("A,B\n1.5,2.5,7\n1,2,windy\n") fails :long_row(2)
-expect pick("A,B,Notes; more|less\n1,2,a;3|4\n") == read("A,B\n1,2\n", false)
 
 // Only the picked columns can suggest thousands.
 expect pick("A;B;C\n2,415;2,180;1.200\n2,730;;950\n").places == 3
@@ -244,6 +243,18 @@ test "a missing name is reported with the names that were meant, whatever the se
   expect problem_in(file, false, Picks { first: "A", second: "B" }) is some(:no_column(1, _, found))
     and found.join("/") == names
 }
+
+test "commas separate the cells unless every row has a semicolon outside quotes" {
+  (start, end) = (each("", "\u{feff},\n"), each("", "\n", "\r\n,\"\", \r\n"))
+  sheet = "{start}A,B,Notes; more|less\n1,2,a;3|4\n5,6,_{end}"
+  expect pick(sheet.replace("_", each("|", "\"b;c\"", "\"\"\";\n;\"")))
+    == read("A,B\n1,2\n5,6\n", false)
+  expect pick(sheet.replace("_", "b;c")) fails _
+}
+
+expect pick("A,B,Notes; more|less\n1,2,a;3|4\n") fails :no_column(1, ["A", "B"], _)
+expect pick("A,B,Notes\n1,2,a;b\n") == read("A,B\n1,2\n", false)
+expect pick("A,x;Who;y,B\n1,5;\"Ann\nLee\";2,5\n") fails :no_column(1, _, ["A,x", "Who", "y,B"])
 
 test "a stray comma can't put the wrong number in a picked column" {
   row = each("Bo,1,2,41,2,18,", "Bo,1,2,41,2.18,", "Bo,1,2.41,2,18,windy", "Lee, Bo,1,2.41,2.18,")
@@ -321,6 +332,13 @@ fn Layout.wide_file(self, rows: [List<Text>]) -> Text {
   file
 }
 
+// Whether the clutter has put a bare semicolon in every row of a comma sheet, which rules it out.
+fn Layout.is_ruled_out(self, rows: [List<Text>]) -> Bool {
+  @separator == :comma and rows.all(row => {
+    row.any(cell => tidy(cell) == "a;b") or row.all(cell => cell == @cell(""))
+  })
+}
+
 fn Layout.picks(self) -> Picks { Picks { first: @names().0, second: @names().1 } }
 
 test "picked columns are read or refused just as a file of those two is" (
@@ -332,8 +350,12 @@ test "picked columns are read or refused just as a file of those two is" (
 ) {
   var cells = layout.cells(rows + [last_row])
   if typo_at is some(at) { cells[Int(at) % cells.size].1 = "2s" }
-  picks = layout.picks()
-  (wide, narrow) = (layout.wide_file(layout.wide_rows(cells, seed)), layout.file(cells))
+  (sheet, picks) = (layout.wide_rows(cells, seed), layout.picks())
+  (wide, narrow) = (layout.wide_file(sheet), layout.file(cells))
+  if layout.is_ruled_out(sheet) {
+    expect problem_in(wide, is_paired, picks) is some(:no_column(_, _, _) | :bad_csv(_))
+    return
+  }
 
   problem = problem_in(narrow, is_paired)
   expect problem_in(wide, is_paired, picks) == problem
@@ -381,7 +403,12 @@ test "a cell too many is refused on its own line, whatever it holds and wherever
     row.insert(rng.below(row.size + 1), layout.cell(clutter[rng.below(clutter.size)]))
   }
 
-  expect problem_in(layout.wide_file(sheet), false, layout.picks()) == :long_row(layout.line_of(at))
+  problem = problem_in(layout.wide_file(sheet), false, layout.picks())
+  if layout.is_ruled_out(sheet) {
+    expect problem is some(:no_column(_, _, _) | :bad_csv(_))
+  } else {
+    expect problem == :long_row(layout.line_of(at))
+  }
 }
 
 test "ditto marks are never read, in any cells of a sheet that's typed by hand" (
