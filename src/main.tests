@@ -53,6 +53,23 @@ test "the summary gives each real group its own size and average" with scenarios
   })
 }
 
+test "pairs that change little keep the decimals that show it" with scenarios {
+  file = "Before,After\n152,151\n480,479\n311,311\n205,204\n398,398\n267,266\n176,176\n433,432\n"
+    + "350,349\n289,289\n"
+  with_tool(() => {
+    ran = run_command("--paired --unit g", input: file)
+    expect ran.exit_code == 0
+      and ran.stderr.lines()[..3] == [
+        "Before: 10 measurements, averaging 306.10 g.",
+        "After: 10 measurements, averaging 305.50 g.",
+        "The real difference is +0.60 g.",
+      ]
+    for label in ["real difference +0.60 g", "difference +0.20 g", "average 306.10 g"] {
+      expect ran.stdout.contains(">{label}<")
+    }
+  })
+}
+
 test "a name or a unit can't send commands to the terminal" with scenarios {
   with_tool(() => {
     summary = run_command("--unit s\u{1b}[30m", input: "A,B\u{1b}[8m\n1,2\n").stderr
