@@ -1,9 +1,12 @@
 // These tests read the finished SVG, as a viewer would.
+import big { Integer }
 import html
+import random
+import ./fraction { Fraction }
 import ./helpers { Sample, tenths, trial_of }
-import ./trial { Tail }
+import ./trial { Comparison, Tail }
 import ./study
-import ./viewer { has_class, number, svg_of, tags_of, variable }
+import ./viewer { has_class, number, numbers_in, svg_of, tags_of, variable, view }
 
 test "each shuffle has one dot, which is red if it's extreme" (
   firsts: Sample,
@@ -104,4 +107,52 @@ test "the count on screen is always the number of dots that have lit up" {
   }
 
   expect last_count == found.extreme_count()
+}
+
+// Draws a study whose pile may be far narrower than its measurements are spread. Its rows change
+// little, or are many, or hold one wild value that no median sees.
+fn narrow_trial(seed: Int, is_paired: Bool, comparison: Comparison) -> Trial {
+  var rng = random.new(seed), firsts = List<Text>(), seconds = List<Text>()
+  (spread, change) = (10.pow(rng.below(8)), 1 + 10.pow(rng.below(3)))
+  places = [0, 1, 2, 6][rng.below(4)]
+  for row in 0..[1, 3, 7, 30][rng.below(4)] {
+    size = rng.below(spread) + if row == 2 and rng.below(2) == 0 { 10_000_000 } else { 0 }
+    firsts.push(Fraction.of(size, 10.pow(places)).to_fixed(places))
+    seconds.push(Fraction.of(size + rng.below(change), 10.pow(places)).to_fixed(places))
+  }
+
+  trial_of(firsts.join(" "), seconds.join(" "), is_paired, limit: 3, comparison: comparison)
+}
+
+fn decimals_in(text: Str) -> Int {
+  (text.cut('.').1 else "").bytes.count(byte => byte.is_digit())
+}
+
+test "every written difference agrees with the pile's number line, to a tenth of a step" (
+  seed: Int,
+  is_paired: Bool,
+  comparison: Comparison,
+) {
+  found = narrow_trial(seed, is_paired, comparison)
+  svg = view(found)
+  ruler = svg.ruler(svg.all("card")[1])
+  scores = [found.real_score] + found.shuffles.map(it => it.score) + [found.real_score]
+  var written = [(svg.only("carry").text, found.real_score)] + List<(Text, Integer)>()
+  for at, scene in svg.all("scene") {
+    [first, second, gap] = scene.all("after") else panic("a scene has three labels")
+    written.push((gap.text, scores[at]))
+    if comparison == :averages or found.study.places > 4 {
+      expect [first, second].all(center => decimals_in(center.text) == decimals_in(gap.text))
+    }
+  }
+
+  for (text, score) in written {
+    exact = found.difference(score)
+    place = exact.top.divide_to_float(exact.bottom) else panic("it's small")
+    expect (numbers_in(text)[0] - place).abs() < 0.100001 * ruler.step
+  }
+
+  expect svg.children[1].text.contains(
+    svg.only("carry").text.replace("difference", "difference is")
+  )
 }

@@ -100,7 +100,8 @@ pub fn Element.center(self) -> (F64, F64) {
 
 pub fn Element.spans_y(self, y: F64) -> Bool { 0.0 <= y - @number("y") <= @number("height") }
 
-pub data Ruler { zero: F64, scale: F64 }
+// `step` is how much the numbers go up from one tick to the next.
+pub data Ruler { zero: F64, scale: F64, step: F64 }
 
 pub fn Ruler.x(self, value: F64) -> F64 { @zero + @scale * value }
 
@@ -116,7 +117,7 @@ pub fn Element.ruler(self, card: Element) -> Ruler {
 
   ((low, left), (high, right)) = (ticks[0], ticks[ticks.size - 1])
   scale = (right - left) / (high - low)
-  ruler = Ruler { zero: left - scale * low, scale }
+  ruler = Ruler { zero: left - scale * low, scale, step: ticks[1].0 - low }
   expect scale > 0.0 and ticks.all(((value, x)) => is_near(x, ruler.x(value)))
   ruler
 }
