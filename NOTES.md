@@ -22,6 +22,7 @@ None.
 12. Picking two columns gives the same summary and picture as a file with just those two, in that order.
 13. Partners come from the same row, whether or not their columns were picked.
 14. With picked columns, neither a row that's too long nor a ditto mark ever gives us an answer.
+15. Every written difference agrees with its place on the pile's number line, to a tenth of a step.
 
 ## Other rules
 - A file needs exactly two columns, unless `--first` and `--second` pick two, and a first row that names
@@ -49,6 +50,10 @@ None.
   and the real one isn't added to their pile or their count.
 - The shuffles and their order are the same with medians as with averages, and a large run takes at
   most about twice as long.
+- Averages and their differences all have the same decimals. They start with the measurements' own, up to
+  four, and gain more until the measurements' spread is 200 of the last place, though for that never over
+  two more than the measurements have. They gain more again until the step between the pile's ticks is at
+  least five of the last place, even if the new digits are zeros.
 - Medians and their differences have as many decimals as the study's most precise measurement, and one
   more if they end in a half. If a measurement is written with over four decimals, they're rounded as
   averages are.

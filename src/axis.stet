@@ -37,9 +37,12 @@ fn round_step(least: Fraction) -> Tick {
   }
 }
 
+// Returns the step between ticks that are at least `spacing` pixels apart.
+pub fn Axis.step(self, spacing: Int) -> Tick { round_step(@amount(Fraction.of(spacing))) }
+
 // Returns round numbers at least `spacing` pixels apart, up to `overhang` pixels past each end.
 pub fn Axis.ticks(self, spacing: Int, overhang: Int) -> List<Tick> {
-  step = round_step(@amount(Fraction.of(spacing)))
+  step = @step(spacing)
   margin = @amount(Fraction.of(overhang))
   var count: Integer = @low.minus(margin).over(step.value).rounded(:ceiling)
   var ticks = List<Tick>()

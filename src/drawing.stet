@@ -7,6 +7,7 @@ import ./timeline { Span }
 
 pub const width = 1200.0
 pub const height = 900.0
+pub const tick_spacing = 70
 
 // Rounds a length, to keep the file small.
 pub fn px(length: F64) -> F64 { (length * 100.0).round() / 100.0 }
@@ -59,7 +60,7 @@ pub fn pill(text: Str, middle: F64, y: F64, class: Str) -> Html {
 
 // Grid lines from `top` to `bottom`, each with its number below.
 pub fn grid(axis: Axis, top: F64, bottom: F64, label: fn(Fraction, Size) -> Text) -> Html {
-  parts = axis.ticks(70, 50).map(tick => {
+  parts = axis.ticks(tick_spacing, 50).map(tick => {
     x = px(axis.x(tick.value))
     text = label(tick.value, tick.places)
     number = line(text, x, bottom + 19.0, fitted_size(text, 14.0, 66.0), "quiet middle")

@@ -24,6 +24,12 @@ pub spec fn Fraction.is_halves(self, halves: Int, places: Int) -> Bool {
   2 * @top.value() * big.power(10, places) == halves * @bottom.value()
 }
 
+// Whether half of the last of these decimals, which is the most that `digits` moves any number, is
+// no more than a tenth of this.
+pub spec fn Fraction.dwarfs_rounding_to(self, places: Int) -> Bool {
+  10 * @bottom.value() <= 2 * big.power(10, places) * @top.value()
+}
+
 pub fn Fraction.of(top: Int, bottom: Int = 1) -> Fraction {
   Fraction { top: Integer.from_int(top), bottom: Integer.from_int(bottom) }
 }

@@ -1,6 +1,7 @@
 // Where each shuffle's dot comes to rest. This has no say in which shuffles are extreme.
 import big { Integer }
 import ./axis { Axis }
+import ./drawing
 import ./fraction { Fraction }
 import ./trial { Shuffle, Trial }
 
@@ -41,6 +42,9 @@ fn axis_for(trial: Trial) -> Axis {
   high = if furthest.is_zero() { trial.study.last_place() } else { trial.difference(furthest) }
   Axis { low: high.negated(), high, left, right }
 }
+
+// Returns the step between the ticks of the pile's number line.
+pub fn tick_step(trial: Trial) -> Fraction { axis_for(trial).step(drawing.tick_spacing).value }
 
 // Returns 1 if differences beyond the real one are to its right, or -1 if they're to its left.
 pub fn direction_of(trial: Trial) -> Int {

@@ -1,6 +1,8 @@
 // Puts a trial into words, for the picture and the terminal alike.
+import big { Integer }
 import ./deals
 import ./fraction { Fraction }
+import ./pile
 import ./ranking
 import ./study { Group }
 import ./trial { Tail, Trial }
@@ -12,7 +14,8 @@ pub data Notation { places: Size, keeps_halves: Bool, unit: Text }
 const usual_max_places = 4  // A spreadsheet's formula may have written sixteen.
 
 // Medians are written in full, so that they can be checked by hand. What's rounded gets enough
-// places for the measurements' spread, and a real difference is never shown as zero.
+// places for the measurements' spread and for the pile's number line, which can be far narrower,
+// and a real difference is never shown as zero.
 pub fn Notation.of(trial: Trial, unit: Str) -> Notation {
   claim if result.places_for(trial.real_difference()) returns places {
     if trial.real_difference().digits(places) returns digits {
@@ -22,6 +25,13 @@ pub fn Notation.of(trial: Trial, unit: Str) -> Notation {
 
   claim if trial.comparison == :medians and trial.study.places <= 4 {
     result.keeps_halves and result.places == trial.study.places
+  }
+
+  // Nothing is rounded by more than a tenth of the step between the pile's ticks.
+  claim if trial.comparison == :averages or trial.study.places > 4 {
+    if pile.tick_step(trial) returns step {
+      not result.keeps_halves and step.dwarfs_rounding_to(result.places)
+    }
   }
 
   real = trial.real_difference()
@@ -38,8 +48,19 @@ pub fn Notation.of(trial: Trial, unit: Str) -> Notation {
     places += 1
   }
 
-  while real.sign() != 0 and real.digits(places).is_zero() { places += 1 }
+  tick_step = pile.tick_step(trial)
+  while not are_enough(places, tick_step) or (real.sign() != 0 and real.digits(places).is_zero()) {
+    places += 1
+  }
+
   Notation { places, keeps_halves: false, unit }
+}
+
+// Rounding moves a value by up to half of the last place, so a step has to span five of those.
+fn are_enough(places: Size, step: Fraction) -> Bool {
+  claim if result { step.dwarfs_rounding_to(places) }
+
+  not step.is_below(Fraction.decimal(Integer.from_int(5), places))
 }
 
 fn Notation.places_for(self, value: Fraction) -> Size {
