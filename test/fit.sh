@@ -9,13 +9,25 @@ fi
 
 repeated() { awk 'BEGIN { for (i = 0; i < ARGV[2]; i++) printf "%s", ARGV[1] }' "$1" "$2"; }
 
+# The words are the title, both groups' names and the unit.
 draw() {
-  printf 'A,B\n1,2\n4,3\n' | "$PROGRAM" -n 1 --title="$1" >> page.html 2> summary
+  cell=$(printf '%s' "$1" | sed 's/"/""/g')
+  printf '"%s A","%s B"\n1,2\n4,3\n' "$cell" "$cell" > in.csv
+  "$PROGRAM" in.csv -n 1 --title="$1" --unit="$1" >> page.html 2> summary
 }
 
 echo '<!doctype html><meta charset="utf-8">' > page.html
 draw 'DO LONGER WINGS MAKE A PAPER HELICOPTER COME DOWN MORE SLOWLY?'
-draw "$(repeated W 60)"
+draw 'Do longer wings make a paper helicopter come down more slowly than short ones do?'
+draw 'ЛЕТИТ ЛИ ВЕРТОЛЁТ С ДЛИННЫМИ КРЫЛЬЯМИ ДОЛЬШЕ, ЧЕМ С КОРОТКИМИ?'
+for count in 5 20 35 200 1000; do draw "$(repeated W "$count")"; done
+
+# Every character of ASCII that shows, and wide ones from elsewhere.
+set -f
+for character in $(awk 'BEGIN { for (i = 33; i < 127; i++) printf "%c ", i }') \
+    é Ŵ Œ Ǆ Μ ω д ы ш Щ Ѽ ש س ᙱ — − ‱ ⟶ 翼 날 🚁 "$(printf '\001')"; do
+  draw "$(repeated "$character" 60)"
+done
 
 cat >> page.html <<'END'
 <script>
@@ -25,7 +37,10 @@ for (const font of ["DejaVu Sans", "Liberation Sans"]) {
   texts.forEach(text => { text.style.fontFamily = font })
   for (const text of texts) {
     const box = text.getBBox()
-    if (!(box.width > 0 && box.x >= 0 && box.x + box.width <= 1200)) {
+
+    // White text only shows on its label's box, and the rest has to stay within the cards' edges.
+    const room = text.matches(".white") ? text.previousSibling.getBBox() : { x: 24, width: 1152 }
+    if (!(box.width > 0 && box.x >= room.x && box.x + box.width <= room.x + room.width)) {
       problems.add(`${text.textContent.slice(0, 30)} is ${box.width} wide in ${font}`)
     }
   }
