@@ -82,6 +82,8 @@ None.
   for a large study. It always shows the first three and the last.
 - Measurements show their values when there's room, and are otherwise plain dots. They keep the color
   of their real group.
+- A long title, name or unit shrinks until it would fit in DejaVu Sans Bold, and is never cut or wrapped.
+  Letters outside English are allowed more room than most of them need, so they shrink sooner.
 - A wrong `--first` or `--second` is reported first (one alone, an empty name, or the same name twice),
   then a mistake in the file, then too many shuffles, and then a bad `--out`.
 - `--out` never overwrites the input file, or any file that holds just what was read, which covers

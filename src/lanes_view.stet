@@ -62,9 +62,10 @@ pub fn Scene.gap_center(self) -> Point { Point { x: (@first.x + @second.x) / 2.0
 fn lane(trial: Trial, group: Group) -> Html {
   top = min(y_at(group, inner_edge), y_at(group, outer_edge))
   name = "{trial.study.name_of(group)} ({trial.study.design.size_of(group).with_commas()})"
+  name_y = y_at(group, outer_edge - 14.0) + 5.5
   Html.join([
     "<rect class='lane {group.name}' x='32' y='{top}' width='{drawing.width - 64.0}' height='{outer_edge - inner_edge}' rx='9'/>\n",
-    drawing.line(name, 44.0, y_at(group, outer_edge - 14.0) + 5.5, 16.0, "bold {group.name}"),
+    drawing.line(name, 44.0, name_y, 16.0, "bold {group.name}", room: drawing.width - 88.0),
   ])
 }
 

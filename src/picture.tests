@@ -48,6 +48,14 @@ test "the user's words can't become markup" {
   expect not svg.contains("<script") and not svg.contains("\u{1}")
 }
 
+test "a title only shrinks if it's long, and sooner if its letters are wide" {
+  found = trial_of("1", "2")
+  (title, size) =
+    each(("", 32.0), ("W".repeat(30), 32.0), ("n".repeat(50), 32.0), ("W".repeat(60), 17.29))
+  tags = tags_of(draw(found, Notation.of(found, ""), title))
+  expect tags.first_where(tag => tag.name == "text").map(tag => number(tag, "font-size")) == size
+}
+
 test "the real groups are shown with their averages, and only pairs are tied together" {
   is_paired = each(true, false)
   svg = svg_of(trial_of("1.5 4", "2 2.5", is_paired: is_paired))

@@ -25,7 +25,7 @@ for count in 5 20 35 200 1000; do draw "$(repeated W "$count")"; done
 # Every character of ASCII that shows, and wide ones from elsewhere.
 set -f
 for character in $(awk 'BEGIN { for (i = 33; i < 127; i++) printf "%c ", i }') \
-    é Ŵ Œ Ǆ Μ ω д ы ш Щ Ѽ ש س ᙱ — − ‱ ⟶ 翼 날 🚁 "$(printf '\001')"; do
+    é Ŵ Œ Ǆ Μ ω д ы ш Щ Ѽ ש س ᙱ — − ‱ ⟶ 翼 날 🚁 😴 "$(printf '\001')"; do
   draw "$(repeated "$character" 60)"
 done
 
