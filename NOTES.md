@@ -19,7 +19,8 @@ None.
 10. With medians, and at least three measurements in each group, making the study's largest
     measurement larger or its smallest smaller never changes which shuffles count.
 11. A far-out measurement is only pointed out. It's shuffled and counted like any other.
-12. Picking two columns gives the same summary and picture as a file with just those two, in that order.
+12. Picking two columns gives the same summary and picture as a file with just those two, in that order,
+    unless the sheet is refused.
 13. Partners come from the same row, whether or not their columns were picked.
 14. With picked columns, neither a row that's too long nor a ditto mark ever gives us an answer.
 15. Every written difference agrees with its place on the pile's number line, to a tenth of a step.

@@ -22,10 +22,15 @@ to pick two from. The groups may differ in size. The examples are made up.
     2.73,2.44
     2.19,
 
-No rule can always guess what a file meant, so there are three limits:
+No rule can always guess what a file meant, so there are limits:
 - Thousands marks must be taken out. `1.200` is usually read as 1.2.
 - A file without names can lose its first row if that row has units, since `1.5 s,2 s` is read as names.
 - Decimal commas need semicolons between the cells, or `2,41` is read as two cells.
+- A row that lacks a cell, such as its student's name, or whose stray comma doesn't make it too long, can
+  be misread.
+- Each group needs its own column. Under `Group,Time`, codes such as 1 and 2 are taken for measurements.
+- A spreadsheet's rounded averages, such as 3.33333333333333, can break ties and change the verdict. With
+  equal numbers of tries, use the totals.
 
 | Option | What it does |
 |-|-|
@@ -66,6 +71,10 @@ A name has to match in full, capitals included. Put it in quotes if it has a spa
 `--first "Long wings"`. The other columns are ignored, and a row that's blank in both picked columns,
 such as Dee's, is skipped.
 
+A row with more cells than the first row is refused, so give every column a heading, and put quotes around
+a note that has a comma. Ditto marks (`"`) are refused too, and have to be written out. If every row has a
+semicolon outside quotes, commas don't separate the cells.
+
 **Take out any row of totals or averages first,** or it's read as one more student's measurements.
 
 ## One bad flight
@@ -96,11 +105,15 @@ proofs stop at the numbers: all that turns them into words or a picture is only 
 
 - **Reading.** A file is accepted exactly when it follows the rules in NOTES.md. Then every filled cell
   under the two names becomes one measurement, with exactly the value that's written, in its own column's
-  group, and partners come from the same row. src/sheet_spec.stet spells this out.
+  group, and partners come from the same row. src/sheet_spec.stet spells this out. With picked columns,
+  commas don't separate the cells of a sheet that's found to have a semicolon in every row. Finding that
+  is only tested.
 - **Picking.** Each name has to be that of exactly one column, and the groups come in the order that they
-  were picked. The two columns are read as a file of just those two would be, except that some rows with
-  more cells than the first row are refused. A name that's alone, empty or the same as the other is
-  refused. That the summary and picture come out the same as that file's is only tested.
+  were picked. The two columns are read as a file of just those two would be, except that a sheet is refused
+  if a row that isn't blank has more cells than the first row, or if a cell looks like two ditto marks, by
+  the rule in NOTES.md. That this rule catches ditto marks wherever they're typed is only tested. A name
+  that's alone, empty or the same as the other is refused. That the summary and picture come out the same
+  as that file's is only tested.
 - **Shuffling.** Every shuffle puts each measurement in one group, keeps both groups' sizes, and keeps
   partners in opposite groups.
 - **Every arrangement.** The number of arrangements is worked out correctly. If it's no more than
@@ -119,7 +132,9 @@ proofs stop at the numbers: all that turns them into words or a picture is only 
 - **Far out.** The check finds just the measurements that NOTES.md calls far out. That it's given each real
   group, in order of size, is only tested.
 - **Rounding.** A real difference is only rounded to zero if it is zero. Medians and their differences get
-  enough decimals to need no rounding, if no measurement has more than four.
+  enough decimals to need no rounding, if no measurement has more than four. Other differences get enough
+  that rounding moves them by at most a tenth of the step that's worked out for the pile's ticks. That
+  the ticks are drawn at that step is only tested.
 - **The pile** has one dot for each shuffle, and no two dots of a stack get the same place in it. Where
   those places are drawn, and so that no dot hides another, is only tested.
 - **Red and gray dots.** A stack at the dashed line that would have both colors is split, so that none has
@@ -130,9 +145,8 @@ proofs stop at the numbers: all that turns them into words or a picture is only 
   the measurements on the way.
 
 **It isn't proved that a file is read as you meant it.** The proofs take cells and rows as Stet's CSV library
-splits them, with any separator that fits the rules. So with picked columns, a comma too many or a missing
-heading can put the wrong numbers under a name, and two ditto marks (`"`) in the notes can hide a row, all
-with no warning. Check the summary's counts and averages against your sheet. REVIEWS.md has examples.
+splits them, with any separator that fits the rules. So the limits under "Running it" can put the wrong
+numbers under a name with no warning. Check the summary's counts and averages against your sheet.
 
 ## What's only tested
 - That the options, apart from `--shuffles`, reach the code above, and that the check on `--out` sees
@@ -151,6 +165,9 @@ with no warning. Check the summary's counts and averages against your sheet. REV
 - That the shading holds the center of every dot that counts and of no other, for every tail, and that
   its edge only leaves its line to go around a dot.
 - That no circles overlap, in piles of up to 1,000,000, and that rounding can't make smaller ones do so.
+- That every written difference agrees with the pile's number line, to a tenth of a step.
+- That long titles, names and units show in full, in Chromium with DejaVu Sans and Liberation Sans. A
+  wider font could still cut them.
 - The timing, and that things really move. The animation has only been played in Chromium, and those
   tests are skipped where Chromium is missing.
 
