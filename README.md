@@ -41,7 +41,7 @@ No rule can always guess what a file meant, so there are limits:
 | `--tail both\|higher\|lower` | Which differences count. They're the first group's average or median minus the second's, for pairs too. Choose before you look at the data. |
 | `--seed N` | Gives other shuffles. The same seed always gives the same picture. |
 | `--unit`, `--title` | Label the picture. |
-| `-o`, `--out FILE` | Saves the SVG in place of printing it. |
+| `-o`, `--out FILE` | Saves the SVG in place of printing it. It refuses to overwrite the input file, or any file that holds just what was read, which covers standard input. |
 
 It exits with 1 for a mistake in the measurements or their names, 2 for a wrong option, too many shuffles
 or a file that can't be read, and 3 if the picture can't be written.
@@ -103,7 +103,7 @@ or yes-and-no data.
 Each of these is about a run that finishes. None says that there's enough memory or time for it. The
 proofs stop at the numbers: all that turns them into words or a picture is only tested.
 
-- **Reading.** A file is accepted exactly when it follows the rules in NOTES.md. Then every filled cell
+- **Reading.** A file is accepted exactly when it follows the rules here and in NOTES.md. Then every filled cell
   under the two names becomes one measurement, with exactly the value that's written, in its own column's
   group, and partners come from the same row. src/sheet_spec.stet spells this out. With picked columns,
   commas don't separate the cells of a sheet that's found to have a semicolon in every row. Finding that
