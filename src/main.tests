@@ -18,6 +18,16 @@ test "a file and standard input are read alike" with scenarios {
   })
 }
 
+test "a spreadsheet's export is read, with its tabs, blank rows and line endings" with scenarios {
+  file = "\u{feff} \r\nLong, s\tShort, s\r\n2.41\t2.18\r\n2.73\t2.44\r\n\r\n2.58\t2.25\r\n"
+    + "2.66\t2.29\r\n\t2.52\r\n"
+  with_tool(() => {
+    ran = run_command("-o out.svg", input: file)
+    expect ran.exit_code == 0 and ran.stdout == ""
+    expect ran.stderr.contains("5 of 126 shuffles (4.0%)")
+  })
+}
+
 test "a mistake is explained, and nothing is drawn" with scenarios {
   with_tool(() => {
     expect run_command("x") == refusal(2, "\"x\": no such file or folder")
@@ -25,6 +35,8 @@ test "a mistake is explained, and nothing is drawn" with scenarios {
       == refusal(1, "line 2: \"2s\" isn't a plain number, such as 2.35")
     expect run_command("--paired", input: "A,B\n1,2\n3,\n")
       == refusal(1, "line 3: a pair needs a measurement in both columns")
+    expect run_command("", input: "Long;Short\n2,41\n2,73;2,24\n2,58 s;2,25\n")
+      == refusal(1, "line 4: \"2,58 s\" isn't a plain number, such as 2.35")
   })
 }
 
@@ -67,6 +79,22 @@ test "pairs that change little keep the decimals that show it" with scenarios {
     for label in ["real difference +0.60 g", "difference +0.20 g", "average 306.10 g"] {
       expect ran.stdout.contains(">{label}<")
     }
+  })
+}
+
+test "fine medians are rounded, and a small real difference still shows" with scenarios {
+  (options, rows, difference) = each(
+    (
+      "--compare medians --unit s",
+      "2.333333,2.166667\n2.666667,1.833333\n2.466667,2.033333\n",
+      "+0.4333 s",
+    ),
+    ("", "200,201\n400,399\n600,601\n800,799\n1000,999\n", "+0.2"),
+  )
+  with_tool(() => {
+    ran = run_command("{options} -o out.svg", input: "Long,Short\n{rows}")
+    expect ran.exit_code == 0 and ran.stdout == ""
+    expect ran.stderr.lines()[2] == "The real difference is {difference}."
   })
 }
 
@@ -315,6 +343,16 @@ test "a mistake in a class's sheet is explained" with scenarios {
     ),
     ("--first A --second B", "A,B,A\n1,2,3\n", `line 1: more than one column is named "A"`),
     (
+      "--first Long --second Short",
+      "\nStudent|Long|Short| Long \nAnn|2.41|2.18|2.50\n",
+      `line 2: more than one column is named "Long"`,
+    ),
+    (
+      "--first Long --second Short",
+      "Student;Long;Short\nAnn;980;990\nBo;970;1.200\n",
+      `line 3: "1.200" could have a thousands mark, so take the mark out if it is one, or else add a 0 at the end`,
+    ),
+    (
       "",
       class_sheet,
       "line 1: there are more than two columns, so pick two by name with --first and --second",
@@ -368,6 +406,9 @@ test "ditto marks give no answer" with scenarios {
       4,
     ),
     ("Student\tLong\tShort\nAnn\t2.41\t2.18\nBo\t\"\t\"\n", 3),
+    ("Student\tLong\tShort\nAnn\t2.41\t2.18\nCy\t2.58\t2.25\nBo\t\"\t\"\n", 4),
+    // A note only has to begin with the separator.
+    ("Student,Long,Short,Notes\nAnn,2.41,2.18,\nBo,2.73,2.24,\", or so\"\nCy,2.58,2.25,\n", 3),
   )
   with_tool(() => {
     ran = run_command("{long_and_short} {each("--paired", "")} -o out.svg", input: file)
