@@ -1,6 +1,6 @@
 // Reads a study from a spreadsheet's export: two columns, with a group's name at the top of each.
 // They're the file's only columns, or else are picked by those names.
-part sheet_spec
+part sheet_numerals, sheet_spec, sheet_study
 
 import big { Integer }
 import csv
@@ -46,9 +46,6 @@ pub fn Problem.message(self) -> Text {
   }
 }
 
-// A number as it was written. 2.50 has the digits 250 and two places.
-type Numeral { digits: Integer, places: Size }
-
 // A row that isn't blank. Either of its cells may be empty.
 type Row { line: Size, first: Text, second: Text }
 
@@ -86,27 +83,6 @@ type Header { line: Size, names: List<Text> }
 
 // Where the picked columns stand, counting from 0, and how many the first row has.
 type Columns { first: Size, second: Size, count: Size } where first < count and second < count
-
-fn read_numeral(cell: Str, allows_comma: Bool) -> Numeral? {
-  claim (result is not none) == is_numeral(cell, allows_comma)
-  claim if result is some(numeral) {
-    numeral.digits.value() == digits_of(cell) and numeral.places == places_of(cell)
-  }
-
-  body = cell.strip_prefix("-") else cell.trim_prefix("+")
-  prove body == without_sign(cell)
-  (whole, after_mark) = body.cut(if allows_comma and body.has(',') { ',' } else { '.' })
-  decimals = after_mark else ""
-  digits = "{whole}{decimals}"
-  size = try big.Nat.parse_decimal(digits, max_digits: cell.size)
-  prove body.bytes.filter(byte => is_digit(byte)) == digits.bytes
-  Numeral {
-    digits: Integer.from_sign_and_magnitude(cell.starts_with("-"), size),
-    places: decimals.size,
-  }
-}
-
-fn Numeral.scaled_to(self, places: Size) -> Integer { @digits.mul(power_of_ten(places - @places)) }
 
 // Drops the space around a cell, and puts it on one line.
 fn tidy(cell: Str) -> Text {
@@ -253,95 +229,6 @@ fn read_rows(text: Str, separator: csv.Separator, columns: Columns?) -> List<Row
   }
 
   rows
-}
-
-// Returns none for an empty cell.
-fn read_cell(cell: Str, line: Size, allows_comma: Bool, doubts_marks: Bool) -> Numeral? {
-  if cell.is_empty() { return none }
-  numeral = read_numeral(cell, allows_comma) else fail Problem.not_a_number(line, cell)
-  if doubts_marks and numeral.places == 3 { fail Problem.unclear_mark(line, cell) }
-  numeral
-}
-
-fn uses_mark(rows: [Row], mark: Ascii) -> Bool {
-  claim result == has_mark(contents(rows), mark)
-
-  rows.any(row => row.first.has(mark) or row.second.has(mark))
-}
-
-fn reads_as_whole(cell: Str) -> Bool {
-  claim result == is_whole(cell)
-
-  read_numeral(cell, true)?.places == 0
-}
-
-fn could_be_whole(cell: Str) -> Bool {
-  claim result == (cell.size == 0 or is_whole(cell) or is_like_thousands(cell))
-
-  numeral = read_numeral(cell, true) else return cell.is_empty()
-  numeral.places == 0
-    or (numeral.places == 3 and numeral.digits.abs().to_int() is some(1000..=999_999))
-}
-
-// Beside 950,5, or among whole numbers such as 980, the cell 1.200 could be twelve hundred.
-fn suggests_thousands(rows: [Row]) -> Bool {
-  spec cells = contents(rows)
-  claim result == ((has_mark(cells, '.') and has_mark(cells, ',')) or may_all_be_whole(cells))
-
-  if uses_mark(rows, '.') and uses_mark(rows, ',') { return true }
-  rows.any(row => reads_as_whole(row.first) or reads_as_whole(row.second))
-    and rows.all(row => could_be_whole(row.first) and could_be_whole(row.second))
-}
-
-// A number isn't a name, or a file with no names would quietly lose its first measurements.
-fn is_name(cell: Str) -> Bool { not cell.is_empty() and read_numeral(cell, true) is none }
-
-fn study_of(rows: [Row], allows_comma: Bool, is_paired: Bool) -> Study {
-  proved require every row in rows { row.first != "" or row.second != "" }
-  claim succeeds == are_clear(contents(rows), allows_comma, is_paired)
-  claim if succeeds { is_study_of(result, contents(rows), is_paired) }
-  claim if fails problem { is_fault_in(problem, rows, allows_comma) }
-
-  names = rows.first() else fail Problem.empty
-  if not is_name(names.first) or not is_name(names.second) { fail Problem.no_names(names.line) }
-
-  doubts_marks = allows_comma and suggests_thousands(rows[1..])
-  var firsts = List<Numeral>(), seconds = List<Numeral>()
-  for at, row in rows[1..] {
-    spec done = contents(rows[1..])[..at]
-
-    invariant are_numerals_of(firsts, first_column(done))
-    invariant are_numerals_of(seconds, second_column(done))
-    invariant every cells in done {
-      is_clear_cell(cells.first, allows_comma, is_paired)
-        and is_clear_cell(cells.second, allows_comma, is_paired)
-    }
-
-    invariant not doubts_marks or not has_three_places(done)
-    invariant not is_paired or (firsts.size == at and seconds.size == at)
-
-    if read_cell(row.first, row.line, allows_comma, doubts_marks) is some(numeral) {
-      firsts.push(numeral)
-    }
-
-    if read_cell(row.second, row.line, allows_comma, doubts_marks) is some(numeral) {
-      seconds.push(numeral)
-    }
-
-    if is_paired and firsts.size != seconds.size { fail Problem.no_partner(row.line) }
-  }
-
-  first_size = GroupSize.of(firsts.size) else fail Problem.empty_group(names.first)
-  second_size = GroupSize.of(seconds.size) else fail Problem.empty_group(names.second)
-  numerals = firsts + seconds
-  places = numerals.map(numeral => numeral.places).max() else panic("neither group is empty")
-  Study {
-    first_name: names.first,
-    second_name: names.second,
-    design: Design { first_size, second_size, is_paired },
-    values: numerals.map(numeral => numeral.scaled_to(places)),
-    places,
-  }
 }
 
 fn read_separated(text: Str, separator: csv.Separator, is_paired: Bool, picks: Picks?) -> Study {
