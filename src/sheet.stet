@@ -1,6 +1,10 @@
 // Reads a study from a spreadsheet's export: two columns, with a group's name at the top of each.
 // They're the file's only columns, or else are picked by those names.
-part sheet_numerals, sheet_picks, sheet_rows, sheet_spec, sheet_study
+//
+// `read` tries each separator that sheet_separator allows. With it, sheet_picks finds any picked
+// columns, sheet_rows takes the groups' cells, and sheet_study makes a study of them, with
+// sheet_numerals for the numbers. sheet_spec says what all that has to come to.
+part sheet_numerals, sheet_picks, sheet_rows, sheet_separator, sheet_spec, sheet_study
 
 import big { Integer }
 import csv
@@ -53,58 +57,12 @@ fn read_separated(text: Str, separator: csv.Separator, is_paired: Bool, picks: P
 
   allows_comma = separator == ';'  // Elsewhere, 1,500 could be fifteen hundred.
   proof if picks is some(names) { names_come_first(records_of(text, separator), names) }
-  columns = picks.map(names => read_header(text, separator).find(names))
+  columns = picks.map(names => {
+    header = first_filled_row(text, separator) else fail Problem.empty
+    header.find(names)
+  })
+
   study_of(read_rows(text, separator, columns), allows_comma, is_paired)
-}
-
-// The comma is last, since it may also be part of a name or a number.
-const separators: List<csv.Separator> = [';', '\t', '|', ',']
-
-fn is_blank_row(row: Str) -> Bool {
-  _ = read_header(row, ',') catch problem { return problem is :empty }
-  false
-}
-
-// Whether there are rows that aren't blank, and each has a semicolon outside quotes. A CSV reader
-// can't tell, since it needs the separator and drops the quotes.
-fn is_semicolon_sheet(file: [u8]) -> Bool {
-  text = file.utf8() else return false
-  var row_start = 0, is_quoted = false, has_semicolon = false
-  for at, byte in file {
-    if byte == '"' { is_quoted = not is_quoted }
-    if is_quoted { continue }
-    if byte == ';' { has_semicolon = true }
-    if byte == '\n' {
-      if not has_semicolon and not is_blank_row(text[row_start..=at]) { return false }
-      (row_start, has_semicolon) = (at + 1, false)
-    }
-  }
-
-  text.has(';') and (has_semicolon or is_blank_row(text[row_start..]))
-}
-
-fn starts_with_names(text: Str, separator: csv.Separator) -> Bool {
-  header = read_header(text, separator) catch _ { return false }
-  cells = header.names.filter(cell => not cell.is_empty())
-  cells.size == 2 and cells.all(cell => is_name(cell))
-}
-
-// Returns the separator that was probably meant, so that a mistake is reported on the right line.
-fn likeliest_separator(text: Str) -> csv.Separator {
-  separators.first_where(separator => {
-    text.bytes.count(byte => byte == separator) > 1 and starts_with_names(text, separator)
-  }) else csv.guess_separator(text)
-}
-
-// The same for a sheet of any width. It's the one that finds both names, or else splits the first
-// row and is on the most lines. The library's guess would take "Long, s;Short, s" for three names.
-fn likeliest_separator_for(text: Str, picks: Picks, candidates: [csv.Separator]) -> csv.Separator {
-  lines = text.lines()
-  candidates.max_by(separator => {
-    names = read_header(text, separator).names catch _ { List<Text>() }
-    has_both = names.has(picks.first) and names.has(picks.second)
-    (has_both, names.size > 1, lines.count(line => line.has(separator)))
-  }) else panic("there are separators")
 }
 
 pub fn read(file: [u8], is_paired: Bool, picks: Picks? = none) -> Study {
@@ -124,21 +82,11 @@ pub fn read(file: [u8], is_paired: Bool, picks: Picks? = none) -> Study {
   claim if succeeds { is_named_by(result, picks) }
 
   text = file.utf8() else fail Problem.not_text
-
-  // Cut at its commas, `Time, long;Time, short` over `2,41;2,18` would seem to have good columns.
-  rules_out_commas = picks is not none and is_semicolon_sheet(file)
-  candidates = separators.filter(separator => separator != ',' or not rules_out_commas)
-
-  // Any other wrong separator leaves the right one inside some cell, which then isn't a number, or
-  // isn't the name that was picked.
-  for separator in candidates {
+  possible = possible_separators(file, picks)
+  for separator in possible {
     return read_separated(text, separator, is_paired, picks) catch _ { continue }
   }
 
-  likeliest = match picks {
-    some(names) => likeliest_separator_for(text, names, candidates)
-    none => likeliest_separator(text)
-  }
-
-  read_separated(text, likeliest, is_paired, picks)
+  // Every separator was refused, so this fails too, with the likeliest one's problem.
+  read_separated(text, likeliest_separator(text, picks, possible), is_paired, picks)
 }

@@ -18,10 +18,13 @@ fn tidy(cell: Str) -> Text {
 // The first row that isn't blank, with its cells tidied.
 type Header { line: Size, names: List<Text> }
 
-fn read_header(text: Str, separator: csv.Separator) -> Header {
+// Returns none if every row is blank. It only fails if the text isn't CSV with this separator.
+fn first_filled_row(text: Str, separator: csv.Separator) -> Header? {
   spec records = records_of(text, separator)
-  claim if succeeds { result.names.map(name => name.bytes) == names_in(records) }
-  claim if fails and is_csv(text, separator) { names_in(records).size == 0 }
+  claim if is_csv(text, separator) { succeeds }
+  claim if succeeds {
+    names_in(records) == if result is some(header) { header.names.map(it => it.bytes) } else { [] }
+  }
 
   var reader = csv.reader(text, separator)
   while reader.next() catch error { fail Problem.bad_csv(error) } {
@@ -37,7 +40,7 @@ fn read_header(text: Str, separator: csv.Separator) -> Header {
     if names.any(name => not name.is_empty()) { return Header { line: reader.line, names } }
   }
 
-  fail Problem.empty
+  none
 }
 
 // Refuses a record that has anything past its second cell. Returns the two, or none if both are
