@@ -51,8 +51,8 @@ pub fn Problem.message(self) -> Text {
 }
 
 fn read_separated(text: Str, separator: csv.Separator, is_paired: Bool, picks: Picks?) -> Study {
-  claim succeeds == is_clear(text, separator, is_paired, picks)
-  claim if succeeds { is_reading(result, text, separator, is_paired, picks) }
+  claim succeeds == follows_the_rules(text, separator, is_paired, picks)
+  claim if succeeds { is_study_in_file(result, text, separator, is_paired, picks) }
   claim if succeeds { is_named_by(result, picks) }
 
   allows_comma = separator == ';'  // Elsewhere, 1,500 could be fifteen hundred.
@@ -73,9 +73,10 @@ pub fn read(file: [u8], is_paired: Bool, picks: Picks? = none) -> Study {
   }
 
   claim succeeds
-    == (is_utf8(file) and any separator in allowed { is_clear(file, separator, is_paired, picks) })
+    == (is_utf8(file)
+      and any separator in allowed { follows_the_rules(file, separator, is_paired, picks) })
   claim if succeeds {
-    any separator in allowed { is_reading(result, file, separator, is_paired, picks) }
+    any separator in allowed { is_study_in_file(result, file, separator, is_paired, picks) }
   }
 
   // The groups never change places, wherever their columns stand.

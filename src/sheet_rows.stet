@@ -62,10 +62,11 @@ fn check_two_columns(record: [Text], line: Size) -> Row? {
 // Takes the picked columns of a record, or its only two if none are picked.
 fn Row.of(record: [Text], line: Size, separator: csv.Separator, columns: Columns?) -> Row? {
   spec bytes = record.map(cell => cell.bytes)
+  spec positions = positions_of(columns)
   claim if succeeds and result is some(row) { row.first != "" or row.second != "" }
-  claim succeeds == fit([bytes], separator, columns)
+  claim succeeds == has_clear_columns([bytes], separator, positions)
   claim if succeeds {
-    rows_in([bytes], columns) == if result is some(row) { contents([row]) } else { [] }
+    group_rows([bytes], positions) == if result is some(row) { contents([row]) } else { [] }
   }
 
   picked = columns else return check_two_columns(record, line)
@@ -76,8 +77,9 @@ fn Row.of(record: [Text], line: Size, separator: csv.Separator, columns: Columns
 
 fn read_rows(text: Str, separator: csv.Separator, columns: Columns?) -> List<Row> {
   spec records = records_of(text, separator)
-  claim succeeds == (is_csv(text, separator) and fit(records, separator, columns))
-  claim if succeeds { contents(result) == rows_in(records, columns) }
+  spec positions = positions_of(columns)
+  claim succeeds == (is_csv(text, separator) and has_clear_columns(records, separator, positions))
+  claim if succeeds { contents(result) == group_rows(records, positions) }
   claim if succeeds {
     every row in result { row.first != "" or row.second != "" }
   }
@@ -91,10 +93,11 @@ fn read_rows(text: Str, separator: csv.Separator, columns: Columns?) -> List<Row
       and not reader.has_failed()
     invariant is_csv(text, separator)
       == csv.is_table(reader.remaining(), separator, system.no_limit)
-    invariant fit(records, separator, columns) == fit(rest, separator, columns)
-    invariant rows_in(records, columns) == contents(rows) + rows_in(rest, columns)
+    invariant has_clear_columns(records, separator, positions)
+      == has_clear_columns(rest, separator, positions)
+    invariant group_rows(records, positions) == contents(rows) + group_rows(rest, positions)
 
-    proof one_more_record(reader.row.map(cell => cell.bytes), rest, separator, columns)
+    proof one_more_record(reader.row.map(cell => cell.bytes), rest, separator, positions)
     if Row.of(reader.row, reader.line, separator, columns) is some(row) { rows.push(row) }
   }
 

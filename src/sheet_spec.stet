@@ -1,5 +1,7 @@
-// What a file means, for the claims in sheet.stet. None of this is built.
+// What a file means, for the claims in sheet.stet and its other parts. None of this is built.
 part of sheet
+
+// ## Numerals
 
 spec fn is_digit(byte: u8) -> Bool { '0' <= byte <= '9' }
 
@@ -73,7 +75,7 @@ spec fn contents(rows: [Row]) -> List<Cells> {
   rows.map(row => Cells { first: row.first.bytes, second: row.second.bytes })
 }
 
-// ## Picking two columns
+// ## Finding the picked columns
 
 // The tidied cells of the first record that isn't blank.
 spec fn names_in(records: [List<List<u8>>]) -> List<List<u8>> {
@@ -86,17 +88,39 @@ spec fn has_once(names: [List<u8>], name: [u8]) -> Bool { names.count(it => it =
 
 spec fn position_of(names: [List<u8>], name: [u8]) -> Int { names.find(name) else names.size }
 
-// The records of a file with just these two columns, in this order.
-spec fn just_two(records: [List<List<u8>>], first: Int, second: Int) -> List<List<List<u8>>> {
-  records.map(record => [record.get(first) else "", record.get(second) else ""])
+// Each picked name, if there are any, is that of exactly one column.
+spec fn has_picked_names(records: [List<List<u8>>], picks: Picks?) -> Bool {
+  picked = picks else return true
+  has_once(names_in(records), picked.first) and has_once(names_in(records), picked.second)
 }
+
+// Where the picked columns stand, and how many the first row has. Every rule below goes by these,
+// whether they come from the file's names or from the Columns that the code found.
+spec data Positions { first: Int, second: Int, count: Int }
+
+spec fn picked_positions(records: [List<List<u8>>], picks: Picks?) -> Positions? {
+  picked = picks else return none
+  names = names_in(records)
+  Positions {
+    first: position_of(names, picked.first),
+    second: position_of(names, picked.second),
+    count: names.size,
+  }
+}
+
+spec fn positions_of(columns: Columns?) -> Positions? {
+  found = columns else return none
+  Positions { first: found.first, second: found.second, count: found.count }
+}
+
+// ## The groups' cells
 
 spec fn is_blank(record: [List<u8>]) -> Bool {
   every cell in record { tidied(cell).size == 0 }
 }
 
 // No cell stands past the `count` columns of the first row, unless its whole record is blank.
-spec fn are_aligned(records: [List<List<u8>>], count: Int) -> Bool {
+spec fn has_no_long_row(records: [List<List<u8>>], count: Int) -> Bool {
   every record in records { record.size <= count or is_blank(record) }
 }
 
@@ -125,31 +149,33 @@ spec fn has_ditto(record: [List<u8>], separator: u8, first: Int, second: Int) ->
 }
 
 // Whether it's clear which two cells of each record belong to the groups.
-spec fn has_columns(records: [List<List<u8>>], separator: u8, picks: Picks?) -> Bool {
-  picked = picks else return has_two_columns(records)
-  names = names_in(records)
-  (first, second) = (position_of(names, picked.first), position_of(names, picked.second))
-  has_once(names, picked.first)
-    and has_once(names, picked.second)
-    and are_aligned(records, names.size)
-    and every record in records { not has_ditto(record, separator, first, second) }
+spec fn has_clear_columns(records: [List<List<u8>>], separator: u8, positions: Positions?) -> Bool {
+  picked = positions else return has_two_columns(records)
+  has_no_long_row(records, picked.count) and every record in records {
+    not has_ditto(record, separator, picked.first, picked.second)
+  }
 }
 
-spec fn chosen(records: [List<List<u8>>], picks: Picks?) -> List<List<List<u8>>> {
-  picked = picks else return records
-  names = names_in(records)
-  just_two(records, position_of(names, picked.first), position_of(names, picked.second))
+// The records of a file with just these two columns, in this order.
+spec fn just_two(records: [List<List<u8>>], first: Int, second: Int) -> List<List<List<u8>>> {
+  records.map(record => [record.get(first) else "", record.get(second) else ""])
+}
+
+// The groups' two cells from each record, unless both are blank.
+spec fn group_rows(records: [List<List<u8>>], positions: Positions?) -> List<Cells> {
+  picked = positions else return filled_rows(records)
+  filled_rows(just_two(records, picked.first, picked.second))
 }
 
 // No row above the names can be taken for them.
 proof fn names_come_first(records: [List<List<u8>>], picks: Picks) {
   spec names = names_in(records)
-  spec rows = filled_rows(chosen(records, picks))
-  claim if has_once(names, picks.first) and has_once(names, picks.second) {
+  spec rows = group_rows(records, picked_positions(records, picks))
+  claim if has_picked_names(records, picks) {
     rows.size > 0 and rows[0].first == picks.first and rows[0].second == picks.second
   }
 
-  if records.size > 0 and has_once(names, picks.first) and has_once(names, picks.second) {
+  if records.size > 0 and has_picked_names(records, picks) {
     spec first = position_of(names, picks.first)
     spec second = position_of(names, picks.second)
     spec cut = just_two(records, first, second)
@@ -166,32 +192,26 @@ proof fn names_come_first(records: [List<List<u8>>], picks: Picks) {
   }
 }
 
-spec fn is_named_by(study: Study, picks: Picks?) -> Bool {
-  picked = picks else return true
-  study.first_name == picked.first and study.second_name == picked.second
-}
-
-// `has_columns` and the chosen rows again, once the columns have been found.
-spec fn fit(records: [List<List<u8>>], separator: u8, columns: Columns?) -> Bool {
-  found = columns else return has_two_columns(records)
-  are_aligned(records, found.count)
-    and every record in records { not has_ditto(record, separator, found.first, found.second) }
-}
-
-spec fn rows_in(records: [List<List<u8>>], columns: Columns?) -> List<Cells> {
-  found = columns else return filled_rows(records)
-  filled_rows(just_two(records, found.first, found.second))
-}
-
+// The rules can be applied a record at a time.
 proof fn one_more_record(
   record: [List<u8>],
   rest: [List<List<u8>>],
   separator: u8,
-  columns: Columns?,
+  positions: Positions?,
 ) {
-  claim fit([record] + rest, separator, columns)
-    == (fit([record], separator, columns) and fit(rest, separator, columns))
-  claim rows_in([record] + rest, columns) == rows_in([record], columns) + rows_in(rest, columns)
+  claim has_clear_columns([record] + rest, separator, positions)
+    == (has_clear_columns([record], separator, positions)
+      and has_clear_columns(rest, separator, positions))
+  claim group_rows([record] + rest, positions)
+    == group_rows([record], positions) + group_rows(rest, positions)
+
+  // Cutting out the two columns goes a record at a time too. Saying so spares a long search.
+  if positions is some(picked) {
+    spec top = just_two([record], picked.first, picked.second)
+    spec others = just_two(rest, picked.first, picked.second)
+    prove just_two([record] + rest, picked.first, picked.second) == top + others
+    prove filled_rows(top + others) == filled_rows(top) + filled_rows(others)
+  }
 }
 
 // ## From rows to a study
@@ -204,7 +224,7 @@ spec fn has_names(rows: [Cells]) -> Bool {
     and not is_numeral(names.second, true)
 }
 
-spec fn is_clear_cell(cell: [u8], allows_comma: Bool, is_paired: Bool) -> Bool {
+spec fn is_allowed_cell(cell: [u8], allows_comma: Bool, is_paired: Bool) -> Bool {
   if cell.size == 0 { not is_paired } else { is_numeral(cell, allows_comma) }
 }
 
@@ -243,14 +263,15 @@ spec fn may_mark_thousands(rows: [Cells]) -> Bool {
     and ((has_mark(rows, '.') and has_mark(rows, ',')) or may_all_be_whole(rows))
 }
 
-spec fn are_clear(rows: [Cells], allows_comma: Bool, is_paired: Bool) -> Bool {
+// Whether there are two names, each with measurements under it, and no cell is in doubt.
+spec fn can_make_study(rows: [Cells], allows_comma: Bool, is_paired: Bool) -> Bool {
   has_names(rows)
     and first_column(rows[1..]).size > 0
     and second_column(rows[1..]).size > 0
     and not (allows_comma and may_mark_thousands(rows[1..]))
     and every row in rows[1..] {
-      is_clear_cell(row.first, allows_comma, is_paired)
-        and is_clear_cell(row.second, allows_comma, is_paired)
+      is_allowed_cell(row.first, allows_comma, is_paired)
+        and is_allowed_cell(row.second, allows_comma, is_paired)
     }
 }
 
@@ -306,15 +327,19 @@ spec fn is_fault_in(problem: Problem, rows: [Row], allows_comma: Bool) -> Bool {
 
 // ## The whole file
 
-spec fn is_clear(text: [u8], separator: u8, is_paired: Bool, picks: Picks?) -> Bool {
+// Whether the file follows every rule, when it's split at this separator.
+spec fn follows_the_rules(text: [u8], separator: u8, is_paired: Bool, picks: Picks?) -> Bool {
   opaque
   records = records_of(text, separator)
+  positions = picked_positions(records, picks)
   is_csv(text, separator)
-    and has_columns(records, separator, picks)
-    and are_clear(filled_rows(chosen(records, picks)), separator == ';', is_paired)
+    and has_picked_names(records, picks)
+    and has_clear_columns(records, separator, positions)
+    and can_make_study(group_rows(records, positions), separator == ';', is_paired)
 }
 
-spec fn is_reading(
+// Whether the file follows the rules, and this is the study that's written in it.
+spec fn is_study_in_file(
   study: Study,
   text: [u8],
   separator: u8,
@@ -322,6 +347,12 @@ spec fn is_reading(
   picks: Picks?,
 ) -> Bool {
   opaque
-  is_clear(text, separator, is_paired, picks)
-    and is_study_of(study, filled_rows(chosen(records_of(text, separator), picks)), is_paired)
+  records = records_of(text, separator)
+  follows_the_rules(text, separator, is_paired, picks)
+    and is_study_of(study, group_rows(records, picked_positions(records, picks)), is_paired)
+}
+
+spec fn is_named_by(study: Study, picks: Picks?) -> Bool {
+  picked = picks else return true
+  study.first_name == picked.first and study.second_name == picked.second
 }

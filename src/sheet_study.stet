@@ -14,7 +14,7 @@ fn is_name(cell: Str) -> Bool { not cell.is_empty() and read_numeral(cell, true)
 
 fn study_of(rows: [Row], allows_comma: Bool, is_paired: Bool) -> Study {
   proved require every row in rows { row.first != "" or row.second != "" }
-  claim succeeds == are_clear(contents(rows), allows_comma, is_paired)
+  claim succeeds == can_make_study(contents(rows), allows_comma, is_paired)
   claim if succeeds { is_study_of(result, contents(rows), is_paired) }
   claim if fails problem { is_fault_in(problem, rows, allows_comma) }
 
@@ -29,8 +29,8 @@ fn study_of(rows: [Row], allows_comma: Bool, is_paired: Bool) -> Study {
     invariant are_numerals_of(firsts, first_column(done))
     invariant are_numerals_of(seconds, second_column(done))
     invariant every cells in done {
-      is_clear_cell(cells.first, allows_comma, is_paired)
-        and is_clear_cell(cells.second, allows_comma, is_paired)
+      is_allowed_cell(cells.first, allows_comma, is_paired)
+        and is_allowed_cell(cells.second, allows_comma, is_paired)
     }
 
     invariant not doubts_marks or not has_three_places(done)
