@@ -1,14 +1,14 @@
 // The two lines between the cards, which say what's going on.
 import markup
-import ./drawing
+import ./drawing { center_x }
 import ./timeline { Span, Timeline }
 import ./trial { Trial }
 import ./wording
 
 fn caption(headline: Str, detail: Str) -> Html {
   Html.join([
-    drawing.line(headline, 600.0, 471.0, 23.0, "bold middle"),
-    drawing.line(detail, 600.0, 496.0, 16.0, "quiet middle"),
+    drawing.line(headline, center_x, 471.0, 23.0, "bold middle"),
+    drawing.line(detail, center_x, 496.0, 16.0, "quiet middle"),
   ])
 }
 

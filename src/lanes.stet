@@ -2,8 +2,8 @@
 // line, so a shuffle only ever moves a measurement up or down.
 import ./axis { Axis }
 import ./deals { Deal }
-import ./drawing
 import ./fraction { Fraction }
+import ./lettering
 import ./pile { Point }
 import ./study { Group, Study }
 import ./wording
@@ -68,7 +68,10 @@ fn rows_needed(xs: [F64], deals: [Deal], width: F64) -> Int {
 // Chips show their values if there's room. If not, they're dots, which overlap as a last resort.
 fn chip_shape(xs: [F64], labels: [Text], deals: [Deal]) -> ChipShape {
   var width = max_chip_height
-  for label in labels { width = max(width, drawing.text_width(label, 13.0) + 12.0) }
+  for label in labels {
+    width = max(width, lettering.estimated_width(label, 13.0) + 12.0)
+  }
+
   if width <= max_labeled_width {
     rows = rows_needed(xs, deals, width)
     pitch = min(max_chip_height, stack_height / F64(rows))

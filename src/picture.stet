@@ -2,7 +2,7 @@
 import markup
 import ./captions
 import ./deals
-import ./drawing { height, width }
+import ./drawing { center_x, height, width }
 import ./lanes { Lanes, middle }
 import ./lanes_view { Scene }
 import ./pile { Point }
@@ -47,8 +47,8 @@ pub fn draw(trial: Trial, notation: Notation, title: Str) -> Text {
   for at, frame in timeline.frames { sources.gaps[frame.shuffle] = scenes[at].gap_center() }
 
   parts = [
-    drawing.line(title, 600.0, 50.0, 32.0, "bold middle"),
-    drawing.line(wording.method(trial), 600.0, 78.0, 16.0, "quiet middle"),
+    drawing.line(title, center_x, 50.0, 32.0, "bold middle"),
+    drawing.line(wording.method(trial), center_x, 78.0, 16.0, "quiet middle"),
     lanes_view.backdrop(trial, lanes),
     performance(trial, lanes, timeline, real, scenes),
     captions.draw(trial, timeline),

@@ -1,6 +1,6 @@
 // The lower card: the pile of dots, and the real difference that they're compared with.
 import markup
-import ./drawing { px }
+import ./drawing { center_x, px }
 import ./pile { Pile, Point, Side, direction_of, floor, sides_of }
 import ./timeline { Frame, Span, Timeline }
 import ./trial { Trial }
@@ -17,7 +17,7 @@ fn backdrop(trial: Trial, pile: Pile, notation: Notation) -> Html {
     drawing.card(510.0, 884.0),
     drawing.grid(pile.axis, top, floor, wording.signed_number),
     "<path class='floor' d='M{left} {floor + 1.0}H{right}'/>\n",
-    drawing.line(notation.axis_title(title), 600.0, floor + 45.0, 15.0, "quiet middle"),
+    drawing.line(notation.axis_title(title), center_x, floor + 45.0, 15.0, "quiet middle"),
   ])
 }
 
