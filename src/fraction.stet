@@ -30,6 +30,13 @@ pub spec fn Fraction.dwarfs_rounding_to(self, places: Int) -> Bool {
   10 * @bottom.value() <= 2 * big.power(10, places) * @top.value()
 }
 
+pub proof fn more_places_round_less(step: Fraction, fewer: Size, more: Size) {
+  require fewer <= more, step.dwarfs_rounding_to(fewer)
+  claim step.dwarfs_rounding_to(more)
+
+  if fewer < more { more_places_round_less(step, fewer, more - 1) }
+}
+
 pub fn Fraction.of(top: Int, bottom: Int = 1) -> Fraction {
   Fraction { top: Integer.from_int(top), bottom: Integer.from_int(bottom) }
 }

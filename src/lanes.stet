@@ -4,9 +4,9 @@ import ./axis { Axis }
 import ./deals { Deal }
 import ./fraction { Fraction }
 import ./lettering
+import ./notation
 import ./pile { Point }
 import ./study { Group, Study }
-import ./wording
 
 // The lanes mirror each other around this line, and their centers are shown between them.
 pub const middle = 257.0
@@ -97,7 +97,7 @@ pub fn Lanes.of(study: Study, deals: [Deal]) -> Lanes {
   axis = axis_for(study)
   measurements = study.measurements()
   xs = measurements.map(value => axis.x(value))
-  labels = measurements.map(value => wording.number(value, study.places))
+  labels = measurements.map(value => notation.number(value, study.places))
   Lanes { axis, xs, labels, chip: chip_shape(xs, labels, deals) }
 }
 

@@ -3,12 +3,12 @@ import markup
 import ./deals
 import ./drawing { px }
 import ./lanes { Lanes, inner_edge, middle, outer_edge, y_at }
+import ./notation { Notation, number }
 import ./pile { Point }
 import ./ranking
 import ./study { Group }
 import ./timeline { Span }
 import ./trial { Trial }
-import ./wording { Notation }
 
 pub data Readout { x: F64, text: Text }
 
@@ -72,7 +72,7 @@ fn lane(trial: Trial, group: Group) -> Html {
 pub fn backdrop(trial: Trial, lanes: Lanes) -> Html {
   Html.join([
     drawing.card(96.0, 438.0),
-    drawing.grid(lanes.axis, middle - outer_edge, middle + outer_edge, wording.number),
+    drawing.grid(lanes.axis, middle - outer_edge, middle + outer_edge, number),
     lane(trial, :first),
     lane(trial, :second),
   ])

@@ -3,10 +3,11 @@ import cli
 import io
 import system
 import ./deals { ShuffleCount }
+import ./notation { Notation }
 import ./picture
 import ./sheet { Picks }
 import ./trial { Comparison, Tail }
-import ./wording { Notation }
+import ./wording
 
 // Shuffles two groups' measurements, to show whether their difference could be luck.
 data Options {

@@ -5,11 +5,12 @@ import ./deals
 import ./drawing { center_x, height, width }
 import ./lanes { Lanes, middle }
 import ./lanes_view { Scene }
+import ./notation { Notation }
 import ./pile { Point }
 import ./pile_view { Sources }
 import ./timeline { Span, Timeline }
 import ./trial { Trial }
-import ./wording { Notation }
+import ./wording
 
 const style: Html = embed "style.html"
 

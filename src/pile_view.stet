@@ -1,10 +1,10 @@
 // The lower card: the pile of dots, and the real difference that they're compared with.
 import markup
 import ./drawing { center_x, px }
+import ./notation { Notation, signed_number }
 import ./pile { Pile, Point, Side, direction_of, floor, sides_of }
 import ./timeline { Frame, Span, Timeline }
 import ./trial { Trial }
-import ./wording { Notation }
 
 const top = floor - pile.height - 14.0
 const left = 44.0
@@ -15,7 +15,7 @@ fn backdrop(trial: Trial, pile: Pile, notation: Notation) -> Html {
   title = "{noun} of {trial.study.first_name} − {noun} of {trial.study.second_name}"
   Html.join([
     drawing.card(510.0, 884.0),
-    drawing.grid(pile.axis, top, floor, wording.signed_number),
+    drawing.grid(pile.axis, top, floor, signed_number),
     "<path class='floor' d='M{left} {floor + 1.0}H{right}'/>\n",
     drawing.line(notation.axis_title(title), center_x, floor + 45.0, 15.0, "quiet middle"),
   ])

@@ -1,9 +1,9 @@
 // Reads a finished SVG as a class would. Positions are judged by the numbers that are printed along
 // each card, and not by the code that laid them out.
 import html { Tag }
+import ./notation { Notation }
 import ./picture
 import ./trial { Trial }
-import ./wording { Notation }
 
 pub fn svg_of(trial: Trial, unit: Str = "s") -> Text {
   picture.draw(trial, Notation.of(trial, unit), "Title")

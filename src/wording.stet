@@ -1,98 +1,10 @@
 // Puts a trial into words, for the picture and the terminal alike.
-import big { Integer }
 import ./deals
 import ./fraction { Fraction }
-import ./pile
+import ./notation { Notation, number }
 import ./ranking
 import ./study { Group }
 import ./trial { Tail, Trial }
-
-// How averages, medians and differences are written. With `keeps_halves`, a value that's halfway
-// between two of the last place gets one place more.
-pub data Notation { places: Size, keeps_halves: Bool, unit: Text }
-
-const usual_max_places = 4  // A spreadsheet's formula may have written sixteen.
-
-// Medians are written in full, so that they can be checked by hand. What's rounded gets enough
-// places for the measurements' spread and for the pile's number line, which can be far narrower,
-// and a real difference is never shown as zero.
-pub fn Notation.of(trial: Trial, unit: Str) -> Notation {
-  claim if result.places_for(trial.real_difference()) returns places {
-    if trial.real_difference().digits(places) returns digits {
-      if digits.is_zero() { trial.real_score.is_zero() }
-    }
-  }
-
-  claim if trial.comparison == :medians and trial.study.places <= 4 {
-    result.keeps_halves and result.places == trial.study.places
-  }
-
-  // Nothing is rounded by more than a tenth of the step between the pile's ticks.
-  claim if trial.comparison == :averages or trial.study.places > 4 {
-    if pile.tick_step(trial) returns step {
-      not result.keeps_halves and step.dwarfs_rounding_to(result.places)
-    }
-  }
-
-  real = trial.real_difference()
-  if trial.comparison == :medians and trial.study.places <= usual_max_places {
-    prove real.is_halves(trial.real_score.value(), trial.study.places)
-    return Notation { places: trial.study.places, keeps_halves: true, unit }
-  }
-
-  (low, high) = trial.study.extent()
-  spread = high.minus(low)
-  var places = min(trial.study.places, usual_max_places)
-  while places < trial.study.places + 2
-      and Fraction.whole(spread.digits(places)).is_below(Fraction.of(200)) {
-    places += 1
-  }
-
-  tick_step = pile.tick_step(trial)
-  while not are_enough(places, tick_step) or (real.sign() != 0 and real.digits(places).is_zero()) {
-    places += 1
-  }
-
-  Notation { places, keeps_halves: false, unit }
-}
-
-// Rounding moves a value by up to half of the last place, so a step has to span five of those.
-fn are_enough(places: Size, step: Fraction) -> Bool {
-  claim if result { step.dwarfs_rounding_to(places) }
-
-  not step.is_below(Fraction.decimal(Integer.from_int(5), places))
-}
-
-fn Notation.places_for(self, value: Fraction) -> Size {
-  // No whole number of halves is rounded.
-  claim every halves: Int {
-    if @keeps_halves and value.is_halves(halves, @places) { value.is_exact_to(result) }
-  }
-
-  if @keeps_halves and not value.fits(@places) { @places + 1 } else { @places }
-}
-
-pub fn number(value: Fraction, places: Size) -> Text { value.to_fixed(places).replace("-", "−") }
-
-pub fn signed_number(value: Fraction, places: Size) -> Text {
-  "{if value.digits(places).sign() > 0 { "+" } else { "" }}{number(value, places)}"
-}
-
-fn Notation.with_unit(self, digits: Str) -> Text {
-  if @unit.is_empty() { digits } else { "{digits} {@unit}" }
-}
-
-pub fn Notation.amount(self, value: Fraction) -> Text {
-  @with_unit(number(value, @places_for(value)))
-}
-
-pub fn Notation.difference(self, value: Fraction) -> Text {
-  @with_unit(signed_number(value, @places_for(value)))
-}
-
-pub fn Notation.axis_title(self, title: Str) -> Text {
-  if @unit.is_empty() { title } else { "{title} ({@unit})" }
-}
 
 // Only none is 0%, and only all is 100%.
 fn percentage(part: Size, whole: Size) -> Text {
