@@ -1,5 +1,6 @@
 // These tests read the upper card of the finished SVG.
 import ./helpers { Sample, central, tenths, trial_of }
+import ./timeline { Timeline }
 import ./trial { Comparison }
 import ./viewer { Element, is_near, numbers_in, reads_as, view }
 
@@ -42,14 +43,32 @@ test "each chip is at its own value, in its real group's color" (
   is_paired: Bool,
 ) {
   (svg, values) = view_of(firsts, seconds, is_paired)
-  ruler = svg.ruler(svg.all("card")[0])
+  ruler = svg.upper_ruler()
   first_size = if is_paired { values.size / 2 } else { firsts.size }
   for scene in svg.all("scene") {
     expect scene.all("chip").size == values.size
     for at, chip in scene.all("chip") {
       expect is_near(chip.children[0].center().0, ruler.x(values[at]))
       expect chip.text.is_empty() or numbers_in(chip.text) == [values[at]]
-      expect viewer.has_class(chip.tag, if at < first_size { "first" } else { "second" })
+      expect chip.has_class(if at < first_size { "first" } else { "second" })
+    }
+  }
+}
+
+test "the chips act out the real shuffles, without jumping or changing their values" {
+  found = trial_of("1 4 6 9 9", "2 3 5 7 9", is_paired: each(true, false))
+  real = deals.real_deal(found.study.design)
+  acted = Timeline.of(found.shuffles.size, 10, 0).frames.map(it => found.shuffles[it.shuffle].deal)
+  scenes = view(found).all("scene")
+  centers = scenes.map(scene => chip_centers(scene))
+  expect centers.map(chips => chips.map(((_, y)) => Group.all[Int(y > middle)]))
+    == [real] + acted + [real]
+
+  for at in 1..scenes.size {
+    for which, chip in scenes[at].all("chip") {
+      (x, y) = centers[at][which]
+      expect x == centers[0][which].0
+      expect is_near(y + (chip.find_variable("--dy") else 0.0), centers[at - 1][which].1)
     }
   }
 }
@@ -60,7 +79,7 @@ test "each scene shows the averages of its own lanes, and their difference" (
   is_paired: Bool,
 ) {
   (svg, values) = view_of(firsts, seconds, is_paired)
-  ruler = svg.ruler(svg.all("card")[0])
+  ruler = svg.upper_ruler()
   for scene in svg.all("scene") {
     var averages = List<F64>()
     for group in ["first", "second"] {
@@ -96,7 +115,7 @@ test "each scene shows the medians of its own lanes, and their difference, with 
   is_paired: Bool,
 ) {
   (svg, values) = view_of(firsts, seconds, is_paired, :medians)
-  ruler = svg.ruler(svg.all("card")[0])
+  ruler = svg.upper_ruler()
   for scene in svg.all("scene") {
     var medians = List<F64>()
     for group in ["first", "second"] {
@@ -165,7 +184,7 @@ test "in a crowd of repeats, the rings keep apart and show their measurements' c
     rings = scene.all("ring")
     expect (rings[0].number("y") - rings[1].number("y")).abs() > 2.0 * rings[0].number("height")
     for which, at in ringed_in(scene) {
-      expect viewer.has_class(rings[which].tag, if at < firsts.size { "first" } else { "second" })
+      expect rings[which].has_class(if at < firsts.size { "first" } else { "second" })
     }
   }
 }
@@ -230,7 +249,7 @@ test "every label sets off from where it was last seen, wherever the averages ar
   unit_size: u8,
 ) {
   svg = view(trial_of(tenths(firsts), tenths(seconds), limit: 4), "s".repeat(unit_size % 20))
-  (card, scenes) = (svg.all("card")[0], svg.all("scene"))
+  (card, scenes) = (svg.upper_card(), svg.all("scene"))
   for at, scene in scenes {
     for class in ["first", "second", "ink"] {
       [slide] =

@@ -2,7 +2,7 @@
 import ./helpers { Sample, drawn_trial, tenths, trial_of }
 import ./study { Group }
 import ./trial { Tail }
-import ./viewer { Element, has_class, is_near, number, reads_as, view }
+import ./viewer { is_near, reads_as, view }
 
 // Works out a deal's difference of averages afresh, in floats.
 fn plain_difference(values: [Int], deal: [Group]) -> F64 {
@@ -15,11 +15,9 @@ fn plain_difference(values: [Int], deal: [Group]) -> F64 {
   difference
 }
 
-fn lower_ruler(svg: Element) -> viewer.Ruler { svg.ruler(svg.all("card")[1]) }
-
 fn expect_every_circle_in_view(trial: Trial) {
   svg = view(trial)
-  (card, floor_y) = (svg.all("card")[1], svg.only("floor").path()[1])
+  (card, floor_y) = (svg.lower_card(), svg.only("floor").path()[1])
   label_box = svg.only("accent")
   circles = svg.all("dot")
     .map(dot => (dot.number("cx"), dot.number("cy"), dot.number("r")))
@@ -61,11 +59,11 @@ test "rounding never makes neighbors overlap, however small they are" (size: u8,
   pile = Pile { ..Pile.of(found), diameter, dots: centers }
   sources = Sources { gaps: Map(), real_label: centers[0] }
   drawn = dots(found, pile, Timeline.of(centers.size, 6, found.extreme_count()), sources)
-  circles = viewer.tags_of(Html.join(drawn).xml())
+  circles = viewer.parse("<g>{Html.join(drawn).xml()}</g>").all("dot")
   for at in 1..centers.size {
     for along in ["cx", "cy"] {
-      gap = (number(circles[at], along) - number(circles[at - 1], along)).abs()
-      expect 0.0 < 2.0 * number(circles[at], "r") < gap + 0.000001
+      gap = (circles[at].number(along) - circles[at - 1].number(along)).abs()
+      expect 0.0 < 2.0 * circles[at].number("r") < gap + 0.000001
     }
   }
 }
@@ -74,7 +72,7 @@ test "equal differences stand in a block that's centered on their value" {
   (firsts, seconds) = ([1, 0, 0, 1, 1, 1], [0, 0, 0, 1, 0])
   found = trial_of(tenths(firsts), tenths(seconds), tail: each(Tail.all))
   svg = view(found)
-  (ruler, dots) = (lower_ruler(svg), svg.all("dot"))
+  (ruler, dots) = (svg.lower_ruler(), svg.all("dot"))
   var blocks = Map<Text, List<F64>>()
   for at, shuffle in found.shuffles {
     offset = dots[at].number("cx") - ruler.x(plain_difference(firsts[..] + seconds, shuffle.deal))
@@ -94,7 +92,7 @@ test "a column of unequal differences stands at their middle" {
   (firsts, seconds) = (List.filled_by(10, at => 2.pow(at)), List.filled(10, 0))
   found = trial_of(tenths(firsts), tenths(seconds), is_paired: true, tail: each(Tail.all))
   svg = view(found)
-  ruler = lower_ruler(svg)
+  ruler = svg.lower_ruler()
   var columns = Map<Text, List<F64>>()
   for at, dot in svg.all("dot") {
     offset = dot.number("cx") - ruler.x(plain_difference(firsts + seconds, found.shuffles[at].deal))
@@ -128,9 +126,9 @@ fn expect_real_mark(firsts: [Int], seconds: [Int], tail: Tail) {
   svg = view(trial_of(tenths(firsts), tenths(seconds), tail: tail, limit: 4))
   real_deal = List.filled(firsts.size, Group.first) + List.filled(seconds.size, Group.second)
   real = plain_difference(firsts + seconds, real_deal)
-  ruler = lower_ruler(svg)
+  ruler = svg.lower_ruler()
 
-  solid = svg.all("limit").filter(line => not has_class(line.tag, "mirror"))
+  solid = svg.all("limit").filter(line => not line.has_class("mirror"))
   expect solid.size == 1 and is_near(solid[0].path()[0], ruler.x(real))
   expect svg.all("mirror").size == Int(tail == :both)
   expect svg.all("mirror").all(line => is_near(line.path()[0], ruler.x(-real)))
@@ -160,16 +158,14 @@ fn expect_real_mark(firsts: [Int], seconds: [Int], tail: Tail) {
 // Returns how many dots have their center in the shading, and how many dots there are. Those in it
 // have to be the shuffles that count, and no center may be left in doubt on an edge.
 fn shaded_share(trial: Trial) -> (Int, Int) {
-  tags = viewer.tags_of(viewer.svg_of(trial))
-  zones = tags
-    .filter(tag => has_class(tag, "zone"))
-    .map(tag => (number(tag, "x"), number(tag, "x") + number(tag, "width")))
+  svg = view(trial)
+  zones = svg.all("zone").map(zone => (zone.number("x"), zone.number("x") + zone.number("width")))
   var shaded = List<Bool>()
-  for dot in tags.filter(tag => has_class(tag, "dot")) {
-    x = number(dot, "cx")
+  for dot in svg.all("dot") {
+    x = dot.number("cx")
     is_shaded = zones.any(((from, to)) => from <= x <= to)
     expect is_shaded == trial.shuffles[shaded.size].is_extreme
-    expect is_shaded == has_class(dot, "extreme")
+    expect is_shaded == dot.has_class("extreme")
     expect zones.all(((from, to)) => min((x - from).abs(), (x - to).abs()) > 0.005)
     shaded.push(is_shaded)
   }
@@ -192,6 +188,12 @@ test "with medians too, the dots in the shading are the shuffles that count" (
   expect shaded_share(found) == (found.extreme_count(), found.shuffles.size)
 }
 
+test "the shading holds just the red dots, on whichever side the real difference is" {
+  (firsts, seconds) = each(("1 4 6 9", "2 3 5 7"), ("2 3 5 7", "1 4 6 9"))
+  found = trial_of(firsts, seconds, tail: each(Tail.all))
+  expect shaded_share(found) == (found.extreme_count(), 70)
+}
+
 test "a bad flight's pile of medians is shaded as it's counted, over an axis that says so" {
   found = trial_of(
     "2.70 2.58 2.64 2.81 2.49 2.97",
@@ -204,7 +206,7 @@ test "a bad flight's pile of medians is shaded as it's counted, over an axis tha
   svg = view(found)
   expect svg.children.any(it => it.text == "median of A − median of B (s)")
   expect svg.only("carry").text == "real difference +0.46 s"
-  expect is_near(svg.only("accent").center().0, lower_ruler(svg).x(0.46))
+  expect is_near(svg.only("accent").center().0, svg.lower_ruler().x(0.46))
 }
 
 test "the shading holds just the red dots when a decimal point was forgotten" {
@@ -244,7 +246,7 @@ test "a slow shuffle's dot flies from the gap between its averages to their diff
     expect is_near(dot.number("cy") + dot.variable("--dy"), first[1])
 
     landing =
-      lower_ruler(svg).x(plain_difference(firsts[..] + seconds[..size], found.shuffles[at].deal))
+      svg.lower_ruler().x(plain_difference(firsts[..] + seconds[..size], found.shuffles[at].deal))
     expect (dot.number("cx") - landing).abs() < 2.2 * dot.number("r")
 
     // The averages have stopped sliding at 60% of the scene, and the dot lands before the next.
@@ -275,9 +277,9 @@ test "in a class's pile, the red dots start just at the real difference's line" 
   svg = view(
     if side > 0.0 { trial_of(high, low, tail: tail) } else { trial_of(low, high, tail: tail) }
   )
-  (zero, line) = (lower_ruler(svg).zero, svg.only("accent").center().0)
+  (zero, line) = (svg.lower_ruler().zero, svg.only("accent").center().0)
   for dot in svg.all("dot").filter(it => side * (it.number("cx") - zero) > 0.0) {
-    expect has_class(dot.tag, "extreme") == (side * (dot.number("cx") - line) > -0.03)
+    expect dot.has_class("extreme") == (side * (dot.number("cx") - line) > -0.03)
   }
 }
 

@@ -9,23 +9,6 @@ pub fn svg_of(trial: Trial, unit: Str = "s") -> Text {
   picture.draw(trial, Notation.of(trial, unit), "Title")
 }
 
-pub fn tags_of(svg: Str) -> List<Tag> {
-  html.tokens(svg).filter_map(token => if token is :start(tag) { some(tag) } else { none })
-}
-
-pub fn has_class(tag: Tag, class: Str) -> Bool { (tag.get("class") else "").words().has(class) }
-
-pub fn number(tag: Tag, attribute: Str) -> F64 {
-  tag.get(attribute)?.to_float() else panic("{attribute} is a number")
-}
-
-// Returns the number that an element's style gives a variable, without its unit.
-pub fn variable(tag: Tag, name: Str) -> F64? {
-  setting =
-    try (try tag.get("style")).split(';').first_where(it => it.trim().starts_with("{name}:"))
-  setting.trim()[name.size + 1..].trim_suffix("ms").trim_suffix("px").to_float()
-}
-
 // Returns the numbers in a text such as "M10 20V30" or "difference −0.5 s".
 pub fn numbers_in(text: Str) -> List<F64> {
   text.replace("−", "-").split_in(separators).filter_map(part => part.to_float())
@@ -46,9 +29,12 @@ pub fn reads_as(text: Str, value: F64) -> Bool {
 // `text` is all the text inside the element.
 pub data Element { tag: Tag, text: Text = "", children: List<Element> = [] }
 
-pub fn view(trial: Trial, unit: Str = "s") -> Element {
+pub fn view(trial: Trial, unit: Str = "s") -> Element { parse(svg_of(trial, unit)) }
+
+// Reads one element, with all that's inside it.
+pub fn parse(markup: Str) -> Element {
   var open = List<Element>()
-  for token in html.tokens(svg_of(trial, unit)) {
+  for token in html.tokens(markup) {
     match token {
       :start(tag) => {
         open.push(Element { tag })
@@ -68,14 +54,18 @@ pub fn view(trial: Trial, unit: Str = "s") -> Element {
     parent.children.push(closed)
   }
 
-  panic("the SVG is closed")
+  panic("the element is closed")
+}
+
+pub fn Element.has_class(self, class: Str) -> Bool {
+  (@tag.get("class") else "").words().has(class)
 }
 
 // Returns the elements inside this one that have all of these classes, in the order they're drawn.
 pub fn Element.all(self, classes: Str) -> List<Element> {
   var found = List<Element>()
   for child in @children {
-    if classes.words().all(class => has_class(child.tag, class)) { found.push(child) }
+    if classes.words().all(class => child.has_class(class)) { found.push(child) }
     found.append(child.all(classes))
   }
 
@@ -87,9 +77,23 @@ pub fn Element.only(self, classes: Str) -> Element {
   found
 }
 
-pub fn Element.number(self, attribute: Str) -> F64 { number(@tag, attribute) }
+// Whether this is, or holds, a line of text that reads just so.
+pub fn Element.shows(self, text: Str) -> Bool {
+  (@tag.name == "text" and @text == text) or @children.any(child => child.shows(text))
+}
 
-pub fn Element.variable(self, name: Str) -> F64 { variable(@tag, name) else panic("{name} is set") }
+pub fn Element.number(self, attribute: Str) -> F64 {
+  @tag.get(attribute)?.to_float() else panic("{attribute} is a number")
+}
+
+// Returns the number that the element's style gives a variable, without its unit.
+pub fn Element.find_variable(self, name: Str) -> F64? {
+  setting =
+    try (try @tag.get("style")).split(';').first_where(it => it.trim().starts_with("{name}:"))
+  setting.trim()[name.size + 1..].trim_suffix("ms").trim_suffix("px").to_float()
+}
+
+pub fn Element.variable(self, name: Str) -> F64 { @find_variable(name) else panic("{name} is set") }
 
 pub fn Element.path(self) -> List<F64> { numbers_in(@tag.get("d") else panic("it's a path")) }
 
@@ -100,16 +104,20 @@ pub fn Element.center(self) -> (F64, F64) {
 
 pub fn Element.spans_y(self, y: F64) -> Bool { 0.0 <= y - @number("y") <= @number("height") }
 
+pub fn Element.upper_card(self) -> Element { @all("card")[0] }
+
+pub fn Element.lower_card(self) -> Element { @all("card")[1] }
+
 // `step` is how much the numbers go up from one tick to the next.
 pub data Ruler { zero: F64, scale: F64, step: F64 }
 
 pub fn Ruler.x(self, value: F64) -> F64 { @zero + @scale * value }
 
 // Reads the number line of a card from its grid lines and their labels.
-pub fn Element.ruler(self, card: Element) -> Ruler {
+fn Element.ruler(self, card: Element) -> Ruler {
   var ticks = List<(F64, F64)>()
   for at, line in @children {
-    if not has_class(line.tag, "grid") or not card.spans_y(line.path()[1]) { continue }
+    if not line.has_class("grid") or not card.spans_y(line.path()[1]) { continue }
     label = @children[at + 1]
     expect label.number("x") == line.path()[0]
     ticks.push((numbers_in(label.text)[0], line.path()[0]))
@@ -121,3 +129,7 @@ pub fn Element.ruler(self, card: Element) -> Ruler {
   expect scale > 0.0 and ticks.all(((value, x)) => is_near(x, ruler.x(value)))
   ruler
 }
+
+pub fn Element.upper_ruler(self) -> Ruler { @ruler(@upper_card()) }
+
+pub fn Element.lower_ruler(self) -> Ruler { @ruler(@lower_card()) }
