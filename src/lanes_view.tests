@@ -22,14 +22,17 @@ fn chip_centers(scene: Element) -> List<(F64, F64)> {
   scene.all("chip").map(chip => chip.children[0].center())
 }
 
-// The average of the measurements whose chips are in a lane.
-fn lane_average(lane: Element, scene: Element, values: [F64]) -> F64 {
-  var sum = 0.0, count = 0.0
+// Of the measurements whose chips are in a lane, returns those whose average is its center. That's
+// all of them, or for a median the middle one or two.
+fn central_in(lane: Element, scene: Element, values: [F64], comparison: Comparison) -> List<F64> {
+  var in_tenths = List<Int>()
   for at, (_, y) in chip_centers(scene) {
-    if lane.spans_y(y) { (sum, count) = (sum + values[at], count + 1.0) }
+    if lane.spans_y(y) {
+      in_tenths.push((10.0 * values[at]).round().to_int() else panic("it's small"))
+    }
   }
 
-  sum / count
+  central(in_tenths, comparison).map(value => F64(value) / 10.0)
 }
 
 // The box and the text that a scene ends with, for an average or, in ink, for the difference.
@@ -73,40 +76,46 @@ test "the chips act out the real shuffles, without jumping or changing their val
   }
 }
 
+// An average may be rounded, but a median is written in full.
+fn expect_written(text: Str, value: F64, comparison: Comparison) {
+  expect reads_as(text, value)
+  if comparison == :medians { expect (numbers_in(text)[0] - value).abs() < 1e-9 }
+}
+
+fn expect_centers_shown(firsts: [Int], seconds: [Int], is_paired: Bool, comparison: Comparison) {
+  (noun, other_noun) = match comparison {
+    :averages => ("average", "median")
+    :medians => ("median", "average")
+  }
+
+  (svg, values) = view_of(firsts, seconds, is_paired, comparison)
+  ruler = svg.upper_ruler()
+  for scene in svg.all("scene") {
+    var centers = List<F64>()
+    for group in ["first", "second"] {
+      lane = svg.only("lane {group}")
+      made_of = central_in(lane, scene, values, comparison)
+      center = made_of.sum() / F64(made_of.size)
+      line = scene.only("average {group}").path()
+      expect is_near(line[0], ruler.x(center)) and lane.spans_y(line[2])
+      expect label(scene, group).text.starts_with("{noun} ")
+      expect_written(label(scene, group).text, center, comparison)
+      centers.push(center)
+    }
+
+    expect_written(label(scene, "ink").text, centers[0] - centers[1], comparison)
+    bar = numbers_in(scene.only("stretch").tag.get("transform") else "")
+    expect is_near(bar[0], ruler.x(centers[1])) and is_near(bar[0] + bar[1], ruler.x(centers[0]))
+    expect not scene.text.contains(other_noun)
+  }
+}
+
 test "each scene shows the averages of its own lanes, and their difference" (
   firsts: Sample,
   seconds: Sample,
   is_paired: Bool,
 ) {
-  (svg, values) = view_of(firsts, seconds, is_paired)
-  ruler = svg.upper_ruler()
-  for scene in svg.all("scene") {
-    var averages = List<F64>()
-    for group in ["first", "second"] {
-      lane = svg.only("lane {group}")
-      average = lane_average(lane, scene, values)
-      line = scene.only("average {group}").path()
-      expect is_near(line[0], ruler.x(average)) and lane.spans_y(line[2])
-      expect reads_as(label(scene, group).text, average)
-      averages.push(average)
-    }
-
-    expect reads_as(label(scene, "ink").text, averages[0] - averages[1])
-    bar = numbers_in(scene.only("stretch").tag.get("transform") else "")
-    expect is_near(bar[0], ruler.x(averages[1])) and is_near(bar[0] + bar[1], ruler.x(averages[0]))
-  }
-}
-
-// The one or two measurements that make the median of the chips in a lane.
-fn lane_middle(lane: Element, scene: Element, values: [F64]) -> List<F64> {
-  var in_tenths = List<Int>()
-  for at, (_, y) in chip_centers(scene) {
-    if lane.spans_y(y) {
-      in_tenths.push((10.0 * values[at]).round().to_int() else panic("it's small"))
-    }
-  }
-
-  central(in_tenths, :medians).map(value => F64(value) / 10.0)
+  expect_centers_shown(firsts, seconds, is_paired, :averages)
 }
 
 test "each scene shows the medians of its own lanes, and their difference, with no rounding" (
@@ -114,22 +123,7 @@ test "each scene shows the medians of its own lanes, and their difference, with 
   seconds: Sample,
   is_paired: Bool,
 ) {
-  (svg, values) = view_of(firsts, seconds, is_paired, :medians)
-  ruler = svg.upper_ruler()
-  for scene in svg.all("scene") {
-    var medians = List<F64>()
-    for group in ["first", "second"] {
-      made_of = lane_middle(svg.only("lane {group}"), scene, values)
-      median = made_of.sum() / F64(made_of.size)
-      expect is_near(scene.only("average {group}").path()[0], ruler.x(median))
-      expect label(scene, group).text.starts_with("median ")
-      expect (numbers_in(label(scene, group).text)[0] - median).abs() < 1e-9
-      medians.push(median)
-    }
-
-    expect (numbers_in(label(scene, "ink").text)[0] - (medians[0] - medians[1])).abs() < 1e-9
-    expect not scene.text.contains("average")
-  }
+  expect_centers_shown(firsts, seconds, is_paired, :medians)
 }
 
 // Returns the chips that have a ring around them. Each ring has to go around exactly one.
@@ -156,7 +150,7 @@ fn expect_medians_ringed(svg: Element, values: [F64]) {
     expect Set.of(ringed).size == ringed.size
     for lane in lanes {
       expect ringed.filter(at => lane.spans_y(centers[at].1)).map(at => values[at])
-        == lane_middle(lane, scene, values)
+        == central_in(lane, scene, values, :medians)
     }
   }
 }
