@@ -2,10 +2,7 @@
 # Draws long words with the built program, and has a browser measure whether they all show.
 set -eu
 
-if ! command -v chromium > /dev/null; then
-  echo "chromium isn't installed" > "$SKIP_FILE"
-  exit 0
-fi
+. "$(dirname "$0")/browser.sh"
 
 repeated() { awk 'BEGIN { for (i = 0; i < ARGV[2]; i++) printf "%s", ARGV[1] }' "$1" "$2"; }
 
@@ -29,9 +26,8 @@ for character in $(awk 'BEGIN { for (i = 33; i < 127; i++) printf "%c ", i }') \
   draw "$(repeated "$character" 60)"
 done
 
-cat >> page.html <<'END'
-<script>
-const problems = new Set()
+echo '<script>' >> page.html
+checking_script >> page.html <<'END'
 for (const font of ["DejaVu Sans", "Liberation Sans"]) {
   const texts = [...document.querySelectorAll("text")]
   texts.forEach(text => { text.style.fontFamily = font })
@@ -40,16 +36,10 @@ for (const font of ["DejaVu Sans", "Liberation Sans"]) {
 
     // White text only shows on its label's box, and the rest has to stay within the cards' edges.
     const room = text.matches(".white") ? text.previousSibling.getBBox() : { x: 24, width: 1152 }
-    if (!(box.width > 0 && box.x >= room.x && box.x + box.width <= room.x + room.width)) {
-      problems.add(`${text.textContent.slice(0, 30)} is ${box.width} wide in ${font}`)
-    }
+    const fits = box.width > 0 && box.x >= room.x && box.x + box.width <= room.x + room.width
+    check(fits, `${text.textContent.slice(0, 30)} is ${box.width} wide in ${font}`)
   }
 }
-
-document.documentElement.replaceChildren("problems: [" + [...problems].join("; ") + "]")
-</script>
 END
-
-timeout 50 chromium --headless --no-sandbox --user-data-dir="$PWD/profile" --dump-dom page.html \
-  > report 2> browser.log
-grep -qF 'problems: []' report || { head -c 2000 report browser.log; exit 1; }
+echo '</script>' >> page.html
+expect_no_problems page.html
