@@ -37,7 +37,10 @@ for (const font of ["DejaVu Sans", "Liberation Sans"]) {
     // White text only shows on its label's box, and the rest has to stay within the cards' edges.
     const room = text.matches(".white") ? text.previousSibling.getBBox() : { x: 24, width: 1152 }
     const fits = box.width > 0 && box.x >= room.x && box.x + box.width <= room.x + room.width
-    check(fits, `${text.textContent.slice(0, 30)} is ${box.width} wide in ${font}`)
+
+    // This cuts between characters, since Chromium crashes on a report with half of an emoji.
+    const start = [...text.textContent].slice(0, 30).join("")
+    check(fits, `${start} is ${box.width} wide in ${font}`)
   }
 }
 END
