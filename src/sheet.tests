@@ -1,4 +1,5 @@
 import random
+import ./layouts { Layout, Written, clutter, last_row }
 
 fn values_of(text: Str) -> Text {
   found = read(text, false)
@@ -80,87 +81,10 @@ test "gaps in different rows can't pair up the wrong measurements" {
   expect read("A,B\n1,2\n3,\n,4\n", true) fails :no_partner(3)
 }
 
-type Written { digits: i32, places: Places }
-type Places = Size where it <= 5
-
-fn Written.text(self) -> Text {
-  fraction.Fraction.of(@digits, 10.pow(@places)).to_fixed(@places)
-}
-
-test "every measurement is read exactly, into its own group" (rows: List<(Written?, Written?)>) {
-  all_rows = rows + [(Written { digits: 1, places: 5 }, Written { digits: 2, places: 0 })]
-  var text = "A,B\n"
-  for (first, second) in all_rows {
-    text.add("{first?.text() else ""},{second?.text() else ""}\n")
-  }
-
-  (firsts, seconds) = (all_rows.filter_map(row => row.0), all_rows.filter_map(row => row.1))
-
-  found = read(text, false)
-  expect found.design.first_size == firsts.size
-  expect found.values
-    == (firsts + seconds).map(it => Integer.from_int(Int(it.digits) * 10.pow(5 - it.places)))
-}
-
-table Separator | text: Str {
-  comma         | ","
-  semicolon     | ";"
-  tab           | "\t"
-  bar           | "|"
-}
-
-type Dress = bare | quoted | padded
-
-// The ways that spreadsheets and people write the same two columns.
-type Layout {
-  separator: Separator,
-  has_decimal_commas: Bool,
-  has_commas_in_names: Bool,
-  has_short_rows: Bool,  // A row with no second measurement has no separator.
-  has_crlf: Bool,
-  has_blank_start: Bool,
-  dress: Dress,
-}
-
-fn Layout.cell(self, text: Str) -> Text {
-  if @dress == :quoted or text.contains(@separator.text) { return "\"{text}\"" }
-  if @dress == :padded { " {text}\u{a0}" } else { text }
-}
-
-fn Layout.numeral(self, written: Written?) -> Text {
-  text = written?.text() else ""
-  if @has_decimal_commas and @separator == :semicolon { text.replace(".", ",") } else { text }
-}
-
-fn Layout.names(self) -> (Text, Text) {
-  if @has_commas_in_names { ("Wings, long", "Short") } else { ("A", "B") }
-}
-
-// The line that a row of measurements is on.
-fn Layout.line_of(self, row: Int) -> Int { row + 2 + Int(@has_blank_start) }
-
-fn Layout.file(self, rows: [(Text, Text)]) -> Text {
-  var file: Text = if @has_blank_start { "\u{feff} \n" } else { "" }
-  for (first, second) in [@names()] + rows {
-    file.add(@cell(first))
-    if not second.is_empty() or not @has_short_rows { file.add("{@separator.text}{@cell(second)}") }
-    file.add(if @has_crlf { "\r\n" } else { "\n" })
-  }
-
-  file
-}
-
-fn Layout.cells(self, rows: [(Written?, Written?)]) -> List<(Text, Text)> {
-  rows.map(((first, second)) => (@numeral(first), @numeral(second)))
-}
-
 fn problem_in(file: Str, is_paired: Bool, picks: Picks? = none) -> Problem? {
   _ = read(file, is_paired, picks) catch problem { return problem }
   none
 }
-
-const last_row: (Written?, Written?) =
-  (Written { digits: 1, places: 5 }, Written { digits: 2, places: 0 })
 
 test "every layout is read exactly, in pairs or separate groups" (
   some_rows: List<(Written?, Written?)>,
@@ -170,12 +94,13 @@ test "every layout is read exactly, in pairs or separate groups" (
   rows = some_rows + [last_row]
   is_half = rows.map(row => (row.0 is none) != (row.1 is none))
   if is_paired and is_half.find(true) is some(at) {
-    expect problem_in(layout.file(layout.cells(rows)), true) == :no_partner(layout.line_of(at))
+    expect problem_in(layout.narrow_file(layout.cells(rows)), true)
+      == :no_partner(layout.line_of(at))
   }
 
   kept = rows.filter(row => not is_paired or (row.0 is none) == (row.1 is none))
   (firsts, seconds) = (kept.filter_map(row => row.0), kept.filter_map(row => row.1))
-  expect read(layout.file(layout.cells(kept)), is_paired) == Study {
+  expect read(layout.narrow_file(layout.cells(kept)), is_paired) == Study {
     first_name: layout.names().0,
     second_name: layout.names().1,
     design: Design { first_size: firsts.size, second_size: seconds.size, is_paired },
@@ -193,7 +118,7 @@ test "a mistake is reported on its own line, in every layout" (
   var cells = layout.cells(rows + [last_row])
   at = Int(position) % cells.size
   if is_first { cells[at].0 = "2s" } else { cells[at].1 = "2s" }
-  expect problem_in(layout.file(cells), false) == :not_a_number(layout.line_of(at), "2s")
+  expect problem_in(layout.narrow_file(cells), false) == :not_a_number(layout.line_of(at), "2s")
 }
 
 test "a damaged file is read or refused" (position: u8, new_byte: u8?, is_paired: Bool) {
@@ -294,44 +219,6 @@ test "other quoted cells aren't taken for ditto marks" {
   expect values_of("A\tB\n1\t2\n\"\t\"\n") == "1 2"  // Nothing is picked.
 }
 
-const clutter: List<Text> = [
-  "", "", "Ann", "7", "1.200", "2,5", "n/a", "Lee, Ann", "a;b", "a|b", "a\tb", "8.1.2027",
-]
-
-// Puts the two columns anywhere among up to four others, in either order. Returns each row's cells
-// as they're written, starting with the names.
-fn Layout.wide_rows(self, rows: [(Text, Text)], seed: Int) -> List<List<Text>> {
-  var rng = random.new(seed), written = List<List<Text>>()
-  var order = List.filled_by(2 + rng.below(5), at => at)
-  rng.shuffle(edit order)
-  for (first, second) in [@names()] + rows {
-    var cells = List<Text>()
-    for column in order {
-      cells.push(match column {
-        0 => first
-        1 => second
-        else => clutter[rng.below(clutter.size)]
-      })
-    }
-
-    // The first row keeps its blank names, as a spreadsheet's does.
-    while @has_short_rows and first != @names().0 and cells.last() == "" { _ = cells.pop() }
-    written.push(cells.map(cell => @cell(cell)))
-  }
-
-  written
-}
-
-fn Layout.wide_file(self, rows: [List<Text>]) -> Text {
-  var file: Text = if @has_blank_start { "\u{feff} \n" } else { "" }
-  for cells in rows {
-    file.add(cells.join(@separator.text))
-    file.add(if @has_crlf { "\r\n" } else { "\n" })
-  }
-
-  file
-}
-
 // Whether the clutter has put a bare semicolon in every row of a comma sheet, which rules it out.
 fn Layout.is_ruled_out(self, rows: [List<Text>]) -> Bool {
   @separator == :comma and rows.all(row => {
@@ -351,7 +238,7 @@ test "picked columns are read or refused just as a file of those two is" (
   var cells = layout.cells(rows + [last_row])
   if typo_at is some(at) { cells[Int(at) % cells.size].1 = "2s" }
   (sheet, picks) = (layout.wide_rows(cells, seed), layout.picks())
-  (wide, narrow) = (layout.wide_file(sheet), layout.file(cells))
+  (wide, narrow) = (layout.file(sheet), layout.narrow_file(cells))
   if layout.is_ruled_out(sheet) {
     expect problem_in(wide, is_paired, picks) is some(:no_column(_, _, _) | :bad_csv(_))
     return
@@ -384,7 +271,7 @@ test "a semicolon sheet's only names are its own, whatever commas it has" (
   pieces = names.join(";").split(',').map(piece => tidy(piece))
   for first in pieces {
     for second in pieces.filter(piece => piece != first) {
-      expect problem_in(layout.wide_file(sheet), false, Picks { first, second })
+      expect problem_in(layout.file(sheet), false, Picks { first, second })
         == :no_column(layout.line_of(-1), [first, second], names)
     }
   }
@@ -403,7 +290,7 @@ test "a cell too many is refused on its own line, whatever it holds and wherever
     row.insert(rng.below(row.size + 1), layout.cell(clutter[rng.below(clutter.size)]))
   }
 
-  problem = problem_in(layout.wide_file(sheet), false, layout.picks())
+  problem = problem_in(layout.file(sheet), false, layout.picks())
   if layout.is_ruled_out(sheet) {
     expect problem is some(:no_column(_, _, _) | :bad_csv(_))
   } else {
@@ -427,5 +314,5 @@ test "ditto marks are never read, in any cells of a sheet that's typed by hand" 
     for edit cell in row[from..min(from + 1 + rng.below(2), row.size)] { cell = "\"" }
   }
 
-  expect problem_in(layout.wide_file(sheet), false, layout.picks()) is not none
+  expect problem_in(layout.file(sheet), false, layout.picks()) is not none
 }
