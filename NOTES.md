@@ -28,8 +28,8 @@ These add to what SPEC.md and README.md say.
 - Commas, semicolons, tabs or bars separate cells. Blank rows are skipped, and so are blank cells,
   except that half a pair is refused.
 - A group's name can't be just a number, since a file with no names would then lose a row.
-- A measurement is a plain decimal of any length, with no unit or exponent.
-- In a file that's separated by semicolons, the decimal mark may be a point or a comma. There, a number
+- A measurement is a plain decimal of any length, with no unit or exponent. Its decimal mark is a point.
+- In a file that's separated by semicolons, the decimal mark may also be a comma. There, a number
   with exactly three decimals is refused if its mark could be for thousands: if the file has both marks,
   or if it has a bare whole number and all the others are whole or from 1.000 to 999.999 with three
   decimals.
@@ -53,8 +53,6 @@ These add to what SPEC.md and README.md say.
 ### Shuffling and counting
 - Random shuffles may repeat, and the real arrangement isn't added to their pile or their count. But their
   verdict is judged with one extreme shuffle added, so that a handful can't look like strong evidence.
-- The verdict is "hardly ever" up to 1%, "seldom" up to 5%, "could be luck" up to 20%, and "could
-  easily be luck" above that.
 - A share is only written as 0% or 100% if it's exactly that.
 - A large run takes at most about twice as long with medians as with averages.
 
@@ -83,10 +81,10 @@ These add to what SPEC.md and README.md say.
   of their real group.
 - Once shuffles come faster than four a second, the upper card only acts out some of them, and fewer
   for a large study. It always shows the first three and the last.
-- A median has one ring in an odd group and two in an even one, even among repeats. The rings show whenever
-  the upper card is at rest, and not while measurements change lanes. Where dots overlap, a ringed one is
-  drawn on top, and if the middle two are equal, the first and the last of those repeats are ringed, so
-  that the rings stay apart.
+- Wherever the upper card comes to rest, the measurements that make each median are ringed: one in an
+  odd group and two in an even one, even among repeats. No ring shows while measurements change lanes.
+  Where dots overlap, a ringed one is drawn on top, and if the middle two are equal, the first and the
+  last of those repeats are ringed, so that the rings stay apart.
 - Equal differences may stand in a block that's centered on their value, up to 150 pixels wide.
 - The real difference's line and its dashed mirror are at their exact values. The shading starts at
   them, unless a dot's center would be on its edge or on the wrong side. Then the edge moves just far

@@ -1,176 +1,149 @@
 # Could It Be Luck
 
-Two groups timed their paper helicopters, and one average is higher. Could that be luck? This command
-reshuffles the measurements between the groups, and makes an animated SVG of it. Each shuffle drops
-one dot on a pile, slowly at first and then faster. At the end the real difference is marked, and the
-shuffles that are at least as extreme are counted. Their dots turn red, and are the ones in the shading.
+Two groups of students timed their paper helicopters, and one average is higher. Could that be luck? This
+command shuffles the measurements between the groups many times, and makes an animated SVG of it. Each
+shuffle drops a dot on a pile, which shows how unusual the real difference is.
 
-## Running it
-
-    stet build
-    tmp/main examples/helicopters.csv --unit s -o tmp/helicopters.svg
-    tmp/main examples/paper-clips.csv --paired --tail higher --title "Does a clip matter?" > tmp/clips.svg
-
-Open the SVG in a browser. It plays once, in about 45 seconds, and reloading plays it again. A viewer
-that doesn't animate shows the final picture. The result is also written to standard error.
-
-The input is a CSV file, or standard input, with two columns under the groups' names, or a wider sheet
-to pick two from. The groups may differ in size. The examples are made up.
+## An example
+examples/helicopters.csv has a column of made-up times under each group's name:
 
     Long wings,Short wings
     2.41,2.18
     2.73,2.44
-    2.19,
+    2.19,1.96
+    2.58,2.31
+    2.86,2.62
+    2.35,2.07
+    2.64,2.52
+    2.27,2.23
+    2.50,2.38
+    2.69,
 
-No rule can always guess what a file meant, so there are limits:
-- Thousands marks must be taken out. `1.200` is usually read as 1.2.
-- A file without names can lose its first row if that row has units, since `1.5 s,2 s` is read as names.
-- Decimal commas need semicolons between the cells, or `2,41` is read as two cells.
-- A row that lacks a cell, such as its student's name, or whose stray comma doesn't make it too long, can
-  be misread.
-- Each group needs its own column. Under `Group,Time`, codes such as 1 and 2 are taken for measurements.
-- A spreadsheet's rounded averages, such as 3.33333333333333, can break ties and change the verdict. With
-  equal numbers of tries, use the totals.
+Build the command, and run it on that file:
+
+    stet build
+    tmp/main examples/helicopters.csv --unit s -o tmp/helicopters.svg
+
+It saves the picture, and writes this summary to standard error:
+
+    Long wings: 10 measurements, averaging 2.522 s.
+    Short wings: 9 measurements, averaging 2.301 s.
+    The real difference is +0.221 s.
+    2,000 random shuffles, from 92,378 possible arrangements.
+    A shuffle counts if its difference is at least as big as the real one, either way. Ties count too.
+    87 of 2,000 shuffles (4.4%) are at least as extreme. Luck alone seldom does this.
+
+The share, 4.4%, is about how often luck would make a difference this big if the wings didn't matter. A
+small share gives the class a reason to think that they do. A large one means that these flights can't tell,
+and not that the wings make no difference. The verdict puts the share into words. Up to 1% it says "hardly
+ever", up to 5% "seldom", up to 20% "could be luck", and above that "could easily be luck".
+
+Open the SVG in a browser. It plays once, in about 45 seconds, and at the end the dots that count turn red.
+Reload it to play it again. A viewer that doesn't animate shows the final picture.
+
+## Options
+The command reads a CSV file, or standard input. Its first row names the columns, and there have to be just
+two, unless you pick two. The groups may differ in size.
 
 | Option | What it does |
 |-|-|
-| `--first NAME`, `--second NAME` | Pick the two groups' columns from a wider sheet, by their names in the first row. Give both or neither. |
-| `--paired` | Each row is a pair, whose measurements only swap with each other. |
-| `--compare averages\|medians` | What to compare, averages by default. A median is a group's middle measurement, or halfway between the middle two. Choose before you see the result. |
-| `-n`, `--shuffles N` | The most shuffles to make, 2,000 by default. If there are no more arrangements than that, each is tried once. Otherwise the shuffles are random, and the share is an estimate. A run makes at most 1,000,000, so it's refused if both `N` and the number of arrangements are above that. Many more dots than the default make the animation jerky. Each shuffle takes about 700 bytes of memory, and up to 2 more for each measurement. |
-| `--tail both\|higher\|lower` | Which differences count. They're the first group's average or median minus the second's, for pairs too. Choose before you look at the data. |
+| `--first NAME`, `--second NAME` | Pick two columns by their full names, capitals included. Give both or neither. |
+| `--paired` | Each row is a pair, as in examples/paper-clips.csv, and only swaps within itself. |
+| `--compare averages\|medians` | Compares averages, by default, or medians. A median is a group's middle measurement, or halfway between the middle two. |
+| `--tail both\|higher\|lower` | Says which differences count. A difference is the first group's average or median minus the second's, for pairs too. |
+| `-n`, `--shuffles N` | Makes at most `N` shuffles, 2,000 by default. If that covers every arrangement, each is tried once. Otherwise they're random, and the share is an estimate. |
 | `--seed N` | Gives other shuffles. The same seed always gives the same picture. |
 | `--unit`, `--title` | Label the picture. |
-| `-o`, `--out FILE` | Saves the SVG in place of printing it. It refuses to overwrite the input file, or any file that holds just what was read, which covers standard input. |
+| `-o`, `--out FILE` | Saves the SVG in place of printing it, but never over the input file, or one that holds just what was read. |
 
-It exits with 1 for a mistake in the measurements or their names, 2 for a wrong option, too many shuffles
-or a file that can't be read, and 3 if the picture can't be written.
+Choose `--compare` and `--tail` before you look at the data, since trying both ways gives luck two chances.
 
-## A class's sheet
-In examples/class-sheet.csv, each student flew both helicopters:
+The command exits with 1 for a mistake in the measurements or their names, 2 for a wrong option, too many
+shuffles or a file that can't be read, and 3 if the picture can't be written.
 
-    Student,Long,Short,Notes
-    Ann,2.41,2.18,
-    Bo,2.73,2.44,windy
-    Cy,2.19,2.25,
-    Dee,,,absent
-    …
+**A class's sheet.** examples/class-sheet.csv has the columns Student, Long, Short and Notes, and each
+student flew both helicopters. This picks two of them, and ignores the others:
 
-Pick the two columns to compare. The difference is `--first` minus `--second`, wherever they stand.
+    tmp/main examples/class-sheet.csv --first Long --second Short --paired -o tmp/class.svg
 
-    tmp/main examples/class-sheet.csv --first Long --second Short --paired --unit s -o tmp/class.svg
-
-    Long: 7 measurements, averaging 2.531 s.
-    Short: 7 measurements, averaging 2.327 s.
-    The real difference is +0.204 s.
-    All 128 possible arrangements, once each.
-    A shuffle counts if its difference is at least as big as the real one, either way. Ties count too.
-    6 of 128 shuffles (4.7%) are at least as extreme. Luck alone seldom does this.
-
-A name has to match in full, capitals included. Put it in quotes if it has a space, as in
-`--first "Long wings"`. The other columns are ignored, and a row that's blank in both picked columns,
-such as Dee's, is skipped.
-
-A row with more cells than the first row is refused, so give every column a heading, and put quotes around
-a note that has a comma. Ditto marks (`"`) are refused too, and have to be written out. If every row has a
-semicolon outside quotes, commas don't separate the cells.
-
-**Take out any row of totals or averages first,** or it's read as one more student's measurements.
-
-## One bad flight
-In examples/bad-flight.csv, a short-winged helicopter caught a draft and stayed up for 5.90 s. That
-pulls its group's average level with the other's, and all 1,716 shuffles count. It hardly moves the median:
+**One bad flight.** In examples/bad-flight.csv, one helicopter caught a draft. That brings the averages
+level, so every shuffle counts. It hardly moves the medians, and with them only 4.0% do:
 
     tmp/main examples/bad-flight.csv --compare medians --unit s -o tmp/bad-flight.svg
 
-    Long: 6 measurements, with a median of 2.67 s.
-    Short: 7 measurements, with a median of 2.21 s.
-    Far out in Short: 5.90 s. Check for a mistake.
-    The real difference is +0.46 s.
-    All 1,716 possible arrangements, once each.
-    A shuffle counts if its difference is at least as big as the real one, either way. Ties count too.
-    69 of 1,716 shuffles (4.0%) are at least as extreme. Luck alone seldom does this.
+Either way, the summary points out a measurement that's far from the rest of its group. On clean data,
+medians need more measurements than averages to show a difference, especially for pairs or yes-and-no data.
 
-The picture rings the measurements that make each median. With either comparison, the summary points
-out any that are far from the rest of their group, by the rule in NOTES.md. They're still shuffled and
-counted like the others.
+## Limits
+No rule can always guess what a file meant, so check the summary's counts and averages against your sheet.
+These can give a wrong answer with no warning:
+- Thousands marks must be taken out. `1.200` is usually read as 1.2.
+- Decimal commas need semicolons between the cells, or `2,41` is read as two cells.
+- A file without names can lose its first row if that row has units, since `1.5 s,2 s` is read as names.
+- A row of totals or averages is read as one more student's, so take it out first.
+- A row that lacks a cell, or whose stray comma doesn't make it too long, can be misread.
+- Each group needs its own column. Under `Group,Time`, codes such as 1 and 2 are taken for measurements.
+- A spreadsheet's rounded averages, such as 3.33333333333333, can break ties and change the verdict. With
+  equal numbers of tries, use the totals.
+- A big difference against the chosen `--tail` "could easily be luck", and nothing says that it went the
+  other way. Swapping `--first` and `--second` is enough to cause that.
 
-Choose the comparison before you see the result, since trying both gives luck two chances. On clean
-data, medians need more measurements than averages do to show the same difference, especially for pairs
-or yes-and-no data.
+With picked columns, these can get a sheet refused:
+- A row can't have more cells than the first, so give every column a heading, and quote a note with a comma.
+- Ditto marks (`"`) have to be written out.
+- If every row has a semicolon outside quotes, commas don't separate the cells.
+- Names that look alike may not match, as when one has a no-break space, or a `ü` stored as two characters.
+
+Running and saving have limits too:
+- A run that would make over 1,000,000 shuffles is refused, and many more than 2,000 make the animation
+  jerky. Each shuffle takes about 700 bytes of memory, and up to 2 more for each measurement.
+- `--out` can overwrite the measurements' file if a pipe has changed them on the way.
 
 ## What's proved
-Each of these is about a run that finishes. None says that there's enough memory or time for it. The
-proofs stop at the numbers: all that turns them into words or a picture is only tested.
+These hold for every run that finishes. They start from the cells as Stet's CSV library splits them, so they
+don't show that a file is read as you meant it. They stop at the numbers, before any words or picture.
 
-- **Reading.** A file is accepted exactly when it follows the rules here and in NOTES.md. Then every filled cell
-  under the two names becomes one measurement, with exactly the value that's written, in its own column's
-  group, and partners come from the same row. src/sheet_spec.stet spells this out. With picked columns,
-  commas don't separate the cells of a sheet that's found to have a semicolon in every row. Finding that
-  is only tested.
-- **Picking.** Each name has to be that of exactly one column, and the groups come in the order that they
-  were picked. The two columns are read as a file of just those two would be, except that a sheet is refused
-  if a row that isn't blank has more cells than the first row, or if a cell looks like two ditto marks, by
-  the rule in NOTES.md. That this rule catches ditto marks wherever they're typed is only tested. A name
-  that's alone, empty or the same as the other is refused. That the summary and picture come out the same
-  as that file's is only tested.
+- **Reading.** A file is accepted exactly when it follows the rules here and in NOTES.md, with one of the
+  separators that were found possible. Each filled cell then becomes one measurement, with exactly its
+  value, in its own column's group. Partners come from the same row. src/sheet_spec.stet spells this out.
+- **Picking.** The two names have to differ, and each has to be that of exactly one column. Those columns
+  are read as a file of just the two would be, in the order picked, except that a row that's too long or a
+  cell that looks like two ditto marks is refused.
 - **Shuffling.** Every shuffle puts each measurement in one group, keeps both groups' sizes, and keeps
-  partners in opposite groups.
-- **Every arrangement.** The number of arrangements is worked out correctly. If it's no more than
-  `--shuffles`, each is tried exactly once, the real one isn't first, and at least one counts as
-  extreme. Otherwise there are exactly `--shuffles` shuffles.
-- **The limit.** No run makes more than 1,000,000 shuffles, and none is cut short to fit. The check for too
-  many is exact. The refusal's exit code, and that it comes second to a mistake in the file, are only tested.
-- **Counting.** The averages or medians of each shuffle's own groups, and their difference, are worked
-  out with no rounding. A shuffle counts exactly when its difference is at least as extreme as the real
-  one, ties included, and the total is the number that count. Every measurement takes part, far out or
-  not, and the shuffles and their order are the same for averages and medians.
-- **Medians and a bad flight.** With at least three measurements in each group, making the whole study's
-  largest measurement larger, or its smallest smaller, doesn't change which shuffles count. The proof
-  supposes that the number of decimals stays the same. A bad flight in place of any other measurement
-  can still change the count, and the verdict.
-- **Far out.** The check finds just the measurements that NOTES.md calls far out. That it's given each real
-  group, in order of size, is only tested.
-- **Rounding.** A real difference is only rounded to zero if it is zero. Medians and their differences get
-  enough decimals to need no rounding, if no measurement has more than four. Other differences get enough
-  that rounding moves them by at most a tenth of the step that's worked out for the pile's ticks. That
-  the ticks are drawn at that step is only tested.
-- **The pile** has one dot for each shuffle, and no two dots of a stack get the same place in it. Where
-  those places are drawn, and so that no dot hides another, is only tested.
-- **Red and gray dots.** A stack at the dashed line that would have both colors is split, so that none has
-  both, none gets fuller, and no dot moves further than the next stack. That supposes that the stacks came
-  in the order of their differences, which is only tested.
-- **Saving.** The only file that's written is `--out`, and only after a check that it isn't the
-  measurements' file. That the check recognizes that file is only tested. It can't if a pipe has changed
-  the measurements on the way.
-
-**It isn't proved that a file is read as you meant it.** The proofs take cells and rows as Stet's CSV library
-splits them, with any separator that fits the rules. So the limits under "Running it" can put the wrong
-numbers under a name with no warning. Check the summary's counts and averages against your sheet.
+  partners in opposite groups. The shuffles and their order are the same for averages and medians.
+- **The number of shuffles.** The arrangements are counted correctly. If `--shuffles` covers them, each is
+  tried exactly once, the real one isn't first, and at least one counts. Otherwise there are exactly
+  `--shuffles`. No run makes over 1,000,000, and the check for too many is exact.
+- **Counting.** Each shuffle's averages or medians are worked out from all of its measurements, with no
+  rounding. It counts exactly when its difference is at least as extreme as the real one, ties included, and
+  the total is the number that count.
+- **Bad flights.** With medians and at least three measurements in each group, making the study's largest
+  larger or its smallest smaller, with the same decimals, doesn't change which shuffles count. Changing any
+  other still can. Given a group in order of size, the far-out check finds just what NOTES.md describes.
+- **Rounding.** A real difference is only rounded to zero if it is zero. Medians and their differences need
+  no rounding if no measurement has over four decimals. Rounding moves other differences by at most a
+  tenth of the step that's worked out for the pile's ticks.
+- **The pile.** It has one dot for each shuffle, and no two dots of a stack get the same place. Given stacks
+  in the order of their differences, splitting them at the dashed line leaves none with both colors, makes
+  none fuller, and moves no dot further than the next stack.
+- **Saving.** Only `--out` is written, and only after the check that it isn't the measurements' file.
 
 ## What's only tested
-- That the options, apart from `--shuffles`, reach the code above, and that the check on `--out` sees
-  through links and standard input.
-- Which mistake is reported, and its line number, with each separator and way of quoting.
-- That a wrong `--first` or `--second` is reported before any mistake in the file, and which names are
-  listed when one is missing.
-- That random shuffles are evenly spread, and follow the seed.
-- The counts against a plain model, and against Fisher's answers for the tea tasting and for
-  Darwin's maize.
-- The words, the rounded numbers and the verdict.
-- The finished SVG, read against its own number lines. Each scene shows its own shuffle's averages or
-  medians, which slide from the last ones with their labels. Each shuffle has one circle, of the right color and
-  near its difference. The real difference and its mirror are marked at their values.
-- That the rings are on the measurements that make each median, whenever the upper card is at rest.
-- That the shading holds the center of every dot that counts and of no other, for every tail, and that
-  its edge only leaves its line to go around a dot.
-- That no circles overlap, in piles of up to 1,000,000, and that rounding can't make smaller ones do so.
-- That every written difference agrees with the pile's number line, to a tenth of a step.
-- That long titles, names and units show in full, in Chromium with DejaVu Sans and Liberation Sans. A
-  wider font could still cut them.
-- The timing, and that things really move. The animation has only been played in Chromium, and those
-  tests are skipped where Chromium is missing.
+- **Reading.** Tests cover finding a semicolon in every row, that the rule for ditto marks catches them
+  wherever they're typed, and that picking gives the same summary and picture as a file of two columns.
+- **Mistakes.** They cover which mistake is reported first, with its line, its words and its exit code.
+- **Options.** They check that the options other than `--shuffles` reach the proved code, and that the check on
+  `--out` recognizes the measurements' file, even through links and standard input.
+- **Shuffles.** They check that random shuffles are evenly spread and follow the seed. Counts are compared
+  with a plain model, and with Fisher's answers for the tea tasting and Darwin's maize.
+- **The summary.** They cover its words, rounded numbers and verdict, and that the far-out check is given
+  each real group in order of size.
+- **The picture.** They read the SVG against its own number lines. That covers each scene's averages, medians
+  and rings, the written differences, the ticks' step, each dot's color and place, the order of the stacks,
+  the real difference's marks, the shading, and that no dots overlap in piles of up to 1,000,000.
+- **The browser.** They check the timing and the motion, and that long words show in full in DejaVu Sans and
+  Liberation Sans, though a wider font could cut them. These use only Chromium, and are skipped without it.
 
 ## What's checked as it runs
-Indexes, overflow, and rules such as that a fraction's bottom is positive are checked wherever they
-aren't proved. A check that fails stops the command before it writes a picture.
+Indexes, overflow and rules such as that a fraction's bottom is positive are checked wherever they aren't
+proved. A check that fails stops the command before it writes a picture.
